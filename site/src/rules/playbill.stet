@@ -1,0 +1,92 @@
+// The twelve reels of one show, which are drawn from a seed.
+import random { Rng }
+import ./pace { Pace }
+import ./reels { Build, Model, Setting, SpeedReel, TrickReel }
+
+pub const reels_per_act = 6
+
+// How many notches a speed reel starts from its true pace.
+pub const nearest_start = 9
+const farthest_start = 18
+
+const scene_seeds = 1_000_000
+
+pub data Playbill { first_act: FirstAct, second_act: SecondAct }
+
+pub fn Playbill.new(seed: Int) -> Playbill {
+  var rng = random.new(seed)
+  Playbill { first_act: FirstAct(edit rng), second_act: SecondAct(edit rng) }
+}
+
+pub type FirstAct { pub readonly reels: List<SpeedReel> }
+  claim @reels.size == reels_per_act
+  // Reels start too fast and too slow in equal numbers.
+  claim @reels.count(reel => reel.opening_tempo() == :too_fast) == 3
+  claim @reels.count(reel => reel.opening_tempo() == :too_slow) == 3
+  // A player may stop short of the truth, on the side that they came from. The starts cancel out,
+  // so that this doesn't tilt the gravity in the credits.
+  claim @reels.sum(reel => Int(reel.true_pace)) == 0
+  // Every reel needs pedaling, and can be overshot.
+  claim every reel in @reels { nearest_start <= reel.true_pace.abs() <= farthest_start }
+
+fn FirstAct.new(edit rng: Rng) -> FirstAct {
+  var settings: [Setting; 6] = [:kitchen, :inn, :alley, :warehouse, :clock_tower, :harbor]
+  rng.shuffle(edit settings)
+
+  near = rng.between(nearest_start, 11)
+  middle = rng.between(12, 14)
+  far = rng.between(15, farthest_start)
+  var reels: List<SpeedReel> = [
+    speed_reel(edit rng, settings[0], near),
+    speed_reel(edit rng, settings[1], -near),
+    speed_reel(edit rng, settings[2], middle),
+    speed_reel(edit rng, settings[3], -middle),
+    speed_reel(edit rng, settings[4], far),
+    speed_reel(edit rng, settings[5], -far),
+  ]
+  prove reels.count(reel => reel.opening_tempo() == :too_fast) == 3
+  prove reels.count(reel => reel.opening_tempo() == :too_slow) == 3
+  prove reels.sum(reel => Int(reel.true_pace)) == 0
+  rng.shuffle(edit reels)
+  FirstAct { reels }
+}
+
+fn speed_reel(edit rng: Rng, setting: Setting, true_pace: Pace) -> SpeedReel {
+  SpeedReel { setting, seed: rng.below(scene_seeds), true_pace }
+}
+
+pub type SecondAct { pub readonly reels: List<TrickReel> }
+  claim @reels.size == reels_per_act
+  // These reels too are too fast and too slow in equal numbers.
+  claim @reels.count(reel => reel.build.tempo() == :too_fast) == 1
+  claim @reels.count(reel => reel.build.tempo() == :too_slow) == 1
+  // Always giving the same answer is no better than tossing a coin.
+  claim @reels.count(reel => reel.build == :full_size) == 3
+
+// The two badly timed models are large, so their timing is the clue. The well timed one is tiny, so
+// its drops of water give it away. That's why each of these settings has a splash.
+fn SecondAct.new(edit rng: Rng) -> SecondAct {
+  var settings: [Setting; 6] = [:viaduct, :viaduct, :lighthouse, :lighthouse, :harbor, :harbor]
+  rng.shuffle(edit settings)
+
+  hurried = Model { haste: rng.between(3, 4), slowdown: 2 }
+  dreamy = Model { haste: 2, slowdown: rng.between(3, 4) }
+  tiny = rng.between(5, 6)
+  var reels: List<TrickReel> = [
+    trick_reel(edit rng, settings[0], :full_size),
+    trick_reel(edit rng, settings[1], :full_size),
+    trick_reel(edit rng, settings[2], :full_size),
+    trick_reel(edit rng, settings[3], :model(hurried)),
+    trick_reel(edit rng, settings[4], :model(dreamy)),
+    trick_reel(edit rng, settings[5], :model(Model { haste: tiny, slowdown: tiny })),
+  ]
+  prove reels.count(reel => reel.build.tempo() == :too_fast) == 1
+  prove reels.count(reel => reel.build.tempo() == :too_slow) == 1
+  prove reels.count(reel => reel.build == :full_size) == 3
+  rng.shuffle(edit reels)
+  SecondAct { reels }
+}
+
+fn trick_reel(edit rng: Rng, setting: Setting, build: Build) -> TrickReel {
+  TrickReel { setting, seed: rng.below(scene_seeds), build }
+}

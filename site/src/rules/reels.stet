@@ -1,0 +1,51 @@
+// What a reel is. A speed reel asks for its natural speed, and a trick reel asks whether it's a
+// model.
+import ./pace { Pace }
+
+pub table Setting | title: Str {
+  kitchen         | "Trouble in the Kitchen"
+  inn             | "A Windy Night at the Inn"
+  alley           | "No Ball Games"
+  warehouse       | "This Side Up"
+  clock_tower     | "Hanging About"
+  harbor          | "Cargo Overboard"
+  viaduct         | "The Late Freight"
+  lighthouse      | "Rocks Ahead"
+}
+
+// How a film's motion looks, given the sizes of the things in it.
+pub type Tempo = too_slow | natural | too_fast
+
+// The film looks natural when it's pedaled at `true_pace`.
+pub data SpeedReel { setting: Setting, seed: Int, true_pace: Pace }
+
+pub fn SpeedReel.opening_tempo(self) -> Tempo { tempo_of(pace.opening - @true_pace) }
+
+// A model that's `haste` × `haste` times smaller than life gets through each fall and swing `haste`
+// times sooner. The studio hides that by slowing the film `slowdown` times.
+pub data Model { haste: Int, slowdown: Int } where 2 <= haste <= 6 and 2 <= slowdown <= 6
+
+pub type Build = full_size | model(Model)
+
+// How many times smaller than life the set is.
+pub fn Build.scale(self) -> Int { @haste() * @haste() }
+
+// How many times faster than life things moved on the set.
+pub fn Build.haste(self) -> Int {
+  if self is :model(model) { model.haste } else { 1 }
+}
+
+pub fn Build.slowdown(self) -> Int {
+  if self is :model(model) { model.slowdown } else { 1 }
+}
+
+// How many times faster than life things move on the screen.
+pub fn Build.screen_speed(self) -> F64 { F64(@haste()) / F64(@slowdown()) }
+
+pub fn Build.tempo(self) -> Tempo { tempo_of(@haste() - @slowdown()) }
+
+pub data TrickReel { setting: Setting, seed: Int, build: Build }
+
+pub fn tempo_of(excess: Int) -> Tempo {
+  if excess > 0 { :too_fast } else if excess < 0 { :too_slow } else { :natural }
+}
