@@ -16,8 +16,6 @@ pub table Prop | bounce: F64 | is_round: Bool {
   lamp         | 0.0         | false
   daredevil    | 0.0         | false
   anchor       | 0.0         | false
-  drop         | 0.0         | true
-  ripple       | 0.0         | false
 }
 
 pub data Pose { center: Point, turn: F64 = 0.0 }
@@ -96,12 +94,13 @@ fn Fall.bounce_height(self, since_landing: F64) -> F64 {
   0.0
 }
 
-// A square prop makes a half turn on the way down, so that it lands flat, and rocks as it bounces.
+// A square prop that tips off a ledge makes a half turn, so that it lands flat. Then it rocks as it
+// bounces.
 fn Fall.tumble_at(self, time: F64) -> F64 {
   direction = (@from.x - @to.x).sign()
   progress = ((time - @start) / @duration()).clamp(0.0, 1.0)
   if progress < 1.0 or @is_into_water { return direction * pi * progress }
-  direction * (pi + 0.4 * ((@y_at(time) - @to.y) / @radius).tanh())
+  direction * pi + 0.3 * ((@y_at(time) - @to.y) / @radius).tanh()
 }
 
 // How far something has risen since it was thrown upward at `speed`.

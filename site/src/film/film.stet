@@ -1,0 +1,75 @@
+// A film is every frame of a scene, computed once. Playing it only looks frames up.
+import random { Rng }
+import ./point { Point, point }
+import ./scene { Scene }
+import ./splash { Drop }
+import ./stunts { Fall, Pose, Prop, Stunt }
+
+// In seconds, at the film's natural speed.
+pub const length = 8.0
+
+const frames_per_second = 60.0
+const frame_count = 481
+
+// Where one thing is in each frame, from `first_frame` until it's gone.
+pub data Track { radius: F64, first_frame: Int = 0, poses: List<Pose> }
+
+// Between frames, the pose is blended, so that a slow film still moves smoothly.
+pub fn Track.pose_at(self, time: F64) -> Pose? {
+  position = time * frames_per_second - F64(@first_frame)
+  frame = try position.floor().to_int()
+  (before, after) = (try @poses.get(frame), try @poses.get(frame + 1))
+  share = position - F64(frame)
+  Pose {
+    center: before.center + (after.center - before.center) * share,
+    turn: before.turn + (after.turn - before.turn) * share,
+  }
+}
+
+pub data Take { stunt: Stunt, track: Track }
+
+pub type Film {
+  pub readonly scene: Scene,
+  pub readonly takes: List<Take>,
+  pub readonly spray: List<Track>,
+}
+
+// `scale` is how many times smaller than life the set is. A model goes through just the same
+// motions as the real thing, only sooner, so the scale changes nothing here but the spray.
+pub fn shoot(take scene: Scene, scale: Int, seed: Int) -> Film {
+  var rng = random.new(seed), spray = List<Track>()
+  for stunt in scene.stunts() {
+    if stunt is :fall(fall) and fall.is_into_water {
+      spray.append(splash.drops(fall, scale, edit rng).map(drop => follow_drop(drop, fall)))
+    }
+  }
+
+  takes = scene.stunts().map(stunt => Take { stunt, track: follow(stunt) })
+  Film { scene, takes, spray }
+}
+
+fn follow(stunt: Stunt) -> Track {
+  match stunt {
+    :fall(fall) => Track {
+      radius: fall.radius,
+      poses: List.filled_by(frame_count, frame => fall.pose_at(time_of(frame))),
+    }
+    :swing(swing) => Track { radius: swing.radius, poses: swing.poses(frame_count, time_of(1)) }
+  }
+}
+
+// A drop is followed from the splash until it's back down.
+fn follow_drop(drop: Drop, fall: Fall) -> Track {
+  splash_time = fall.landing_time()
+  first_frame = (splash_time * frames_per_second).ceil().to_int_clamped(0, frame_count)
+  var poses = List<Pose>()
+  for frame in first_frame..frame_count {
+    center = drop.center_at(time_of(frame) - splash_time)
+    if center.y < fall.surface() { break }
+    poses.push(Pose { center })
+  }
+
+  Track { radius: drop.radius, first_frame, poses }
+}
+
+fn time_of(frame: Int) -> F64 { F64(frame) / frames_per_second }
