@@ -27,14 +27,20 @@ pub fn door() -> Sketch {
   it
 }
 
-// Someone with their hands on their hips, and no hat yet.
-fn body(coat: Tone, trousers: Tone) -> Sketch {
+// Someone with no hat yet, whose hands are on their hips or else on a rope above them.
+fn body(coat: Tone, trousers: Tone, is_hanging: Bool = false) -> Sketch {
+  (elbow, hand) = if is_hanging {
+    ((0.15, 0.92), (0.02, 1.08))
+  } else {
+    ((0.19, 0.62), (0.11, 0.52))
+  }
+
   var it = Sketch {}
   for side in [-1.0, 1.0] {
     it.line([(0.055 * side, 0.06), (0.04 * side, 0.46)], 0.075, trousers)
     it.oval(0.08 * side, 0.02, 0.13, 0.04, 4)
-    it.line([(0.09 * side, 0.75), (0.19 * side, 0.62), (0.11 * side, 0.52)], 0.052, coat)
-    it.disc(0.115 * side, 0.52, 0.024, skin)
+    it.line([(0.09 * side, 0.75), (elbow.0 * side, elbow.1), (hand.0 * side, hand.1)], 0.052, coat)
+    it.disc(hand.0 * side, hand.1, 0.024, skin)
   }
 
   it.polygon([(-0.115, 0.4), (0.115, 0.4), (0.1, 0.77), (0.0, 0.8), (-0.1, 0.77)], coat)
@@ -77,8 +83,8 @@ fn cook() -> Sketch {
   it
 }
 
-pub fn gentleman() -> Sketch {
-  var it = body(8, 22)
+pub fn gentleman(is_hanging: Bool = false) -> Sketch {
+  var it = body(8, 22, is_hanging: is_hanging)
   it.polygon([(-0.035, 0.785), (0.035, 0.785), (0.0, 0.63)], 94)
   it.box(-0.015, 0.826, 0.022, 0.014, 4)
   it.box(-0.048, 0.9, 0.096, 0.1, 5)

@@ -99,8 +99,7 @@ fn lamp() -> Sketch {
 
 fn daredevil() -> Sketch {
   var it = Sketch {}
-  it.place(figures.gentleman(), point(0.0, -1.0), scale: 2.0)
-  it.line([(0.18, 0.5), (0.26, 0.85), (0.0, 1.15)], 0.11, 8)
+  it.place(figures.gentleman(is_hanging: true), point(0.0, -1.0), scale: 2.0)
   it
 }
 

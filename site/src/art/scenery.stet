@@ -72,3 +72,16 @@ pub fn lamp_post(edit it: Sketch, x: F64) {
   it.polygon([(x - 0.13, 2.7), (x + 0.13, 2.7), (x + 0.23, 3.2), (x, 3.42), (x - 0.23, 3.2)], 8)
   it.polygon([(x - 0.08, 2.76), (x + 0.08, 2.76), (x + 0.16, 3.16), (x - 0.16, 3.16)], 98)
 }
+
+// Stars, and a moon over the right of the picture.
+pub fn night_sky(edit it: Sketch, shot: Shot, edit rng: Rng) {
+  for _ in 0..40 {
+    x = shot.half_width() * vary(edit rng, -1.0, 1.0)
+    it.disc(x, shot.top() * vary(edit rng, 0.6, 1.0), 0.0014 * shot.height, 80)
+  }
+
+  (x, y) = (shot.height * vary(edit rng, 0.42, 0.54), shot.height * vary(edit rng, 0.66, 0.76))
+  it.disc(x, y, 0.06 * shot.height, 96)
+  it.disc(x - 0.02 * shot.height, y + 0.015 * shot.height, 0.013 * shot.height, 86)
+  it.disc(x + 0.02 * shot.height, y - 0.02 * shot.height, 0.009 * shot.height, 86)
+}
