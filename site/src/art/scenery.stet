@@ -85,3 +85,31 @@ pub fn night_sky(edit it: Sketch, shot: Shot, edit rng: Rng) {
   it.disc(x - 0.02 * shot.height, y + 0.015 * shot.height, 0.013 * shot.height, 86)
   it.disc(x + 0.02 * shot.height, y - 0.02 * shot.height, 0.009 * shot.height, 86)
 }
+
+// A ridge across the picture, up to about `height`.
+pub fn hills(edit it: Sketch, shot: Shot, height: F64, tone: Tone, edit rng: Rng) {
+  (broad, fine) = (vary(edit rng, 0.0, 6.0), vary(edit rng, 0.0, 6.0))
+  ridge = List.filled_by(41, step => {
+    across = F64(step) / 20.0 - 1.0
+    rise = 0.85 + 0.12 * (3.0 * across + broad).sin() + 0.04 * (11.0 * across + fine).sin()
+    (across * shot.half_width(), height * rise)
+  })
+
+  it.polygon([(-shot.half_width(), 0.0)] + ridge + [(shot.half_width(), 0.0)], tone)
+}
+
+// Water lies where the street would be.
+pub fn water(edit it: Sketch, shot: Shot, edit rng: Rng) {
+  it.wash(point(-shot.half_width(), shot.bottom()), point(shot.half_width(), 0.0), 22, 54)
+  for _ in 0..60 {
+    nearness = vary(edit rng, 0.06, 1.0)
+    (x, y) = (shot.half_width() * vary(edit rng, -1.0, 1.0), shot.bottom() * nearness)
+    it.line([(x, y), (x + shot.height * (0.02 + 0.05 * nearness), y)], 0.002 * shot.height, 68)
+  }
+}
+
+// Someone can stand in it at a height of 0.3.
+pub fn rowboat(edit it: Sketch, x: F64) {
+  it.polygon([(x - 1.7, 0.5), (x - 1.2, -0.2), (x + 1.3, -0.2), (x + 1.5, 0.4), (x, 0.3)], 82)
+  it.line([(x - 1.7, 0.5), (x - 0.8, 0.32), (x + 0.8, 0.3), (x + 1.5, 0.4)], 0.09, 8)
+}
