@@ -1,7 +1,7 @@
 // One moment of a film, as a sketch. A picture is 1 tall and 4/3 wide, with its middle on the
 // origin.
 import ../film/blocking { Shot, Yardstick }
-import ../film/film { Film, Take }
+import ../film/film { Film, Take, Track }
 import ../film/point { point }
 import ../film/stunts { Fall, Pose }
 import ./figures
@@ -32,7 +32,8 @@ fn staged(film: Film, time: F64) -> Sketch {
   var it = film.scene.scenery
   it.place(figures.figure(yardstick.subject), yardstick.foot, scale: yardstick.height())
   for each in film.takes { add_take(edit it, each, shot, time) }
-  it.shapes.push(:dots(spray(film, time), 100))
+  it.shapes.push(:dots(specks(film.foam, shot, time), 88))
+  it.shapes.push(:dots(specks(film.spray, shot, time), 100))
   it.place(measure(yardstick, shot), yardstick.foot, scale: shot.height)
   it
 }
@@ -56,9 +57,9 @@ fn add_fall(edit it: Sketch, fall: Fall, pose: Pose, shot: Shot) {
   it.crop(prop, point(-shot.half_width(), lowest), point(shot.half_width(), shot.top()))
 }
 
-fn spray(film: Film, time: F64) -> List<Dot> {
-  smallest = finest_speck * film.scene.blocking.shot.height
-  film.spray.filter_map(drop => {
+fn specks(drops: [Track], shot: Shot, time: F64) -> List<Dot> {
+  smallest = finest_speck * shot.height
+  drops.filter_map(drop => {
     Dot { center: (try drop.pose_at(time)).center, radius: max(drop.radius, smallest) }
   })
 }

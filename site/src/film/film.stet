@@ -2,7 +2,7 @@
 import random { Rng }
 import ./point { Point, point }
 import ./scene { Scene }
-import ./splash { Drop }
+import ./splash { Drop, Fleck }
 import ./stunts { Fall, Pose, Prop, Stunt }
 
 // In seconds, at the film's natural speed.
@@ -32,20 +32,22 @@ pub type Film {
   pub readonly scene: Scene,
   pub readonly takes: List<Take>,
   pub readonly spray: List<Track>,
+  pub readonly foam: List<Track>,
 }
 
 // `scale` is how many times smaller than life the set is. A model goes through just the same
-// motions as the real thing, only sooner, so the scale changes nothing here but the spray.
+// motions as the real thing, only sooner, so the scale changes nothing here but the water.
 pub fn shoot(take scene: Scene, scale: Int, seed: Int) -> Film {
-  var rng = random.new(seed), spray = List<Track>()
+  var rng = random.new(seed), spray = List<Track>(), foam = List<Track>()
   for stunt in scene.stunts() {
     if stunt is :fall(fall) and fall.is_into_water {
       spray.append(splash.drops(fall, scale, edit rng).map(drop => follow_drop(drop, fall)))
+      foam.append(splash.foam(fall, scale, edit rng).map(fleck => follow_fleck(fleck, fall)))
     }
   }
 
   takes = scene.stunts().map(stunt => Take { stunt, track: follow(stunt) })
-  Film { scene, takes, spray }
+  Film { scene, takes, spray, foam }
 }
 
 fn follow(stunt: Stunt) -> Track {
@@ -61,7 +63,7 @@ fn follow(stunt: Stunt) -> Track {
 // A drop is followed from the splash until it's back down.
 fn follow_drop(drop: Drop, fall: Fall) -> Track {
   splash_time = fall.landing_time()
-  first_frame = (splash_time * frames_per_second).ceil().to_int_clamped(0, frame_count)
+  first_frame = frame_after(splash_time)
   var poses = List<Pose>()
   for frame in first_frame..frame_count {
     center = drop.center_at(time_of(frame) - splash_time)
@@ -70,6 +72,20 @@ fn follow_drop(drop: Drop, fall: Fall) -> Track {
   }
 
   Track { radius: drop.radius, first_frame, poses }
+}
+
+fn follow_fleck(fleck: Fleck, fall: Fall) -> Track {
+  splash_time = fall.landing_time()
+  first_frame = frame_after(splash_time)
+  poses = List.filled_by(frame_after(fleck.life), frame => {
+    Pose { center: fleck.center_at(time_of(first_frame + frame) - splash_time) }
+  })
+
+  Track { radius: fleck.radius, first_frame, poses }
+}
+
+fn frame_after(time: F64) -> Size {
+  (time * frames_per_second).ceil().to_int_clamped(0, frame_count)
 }
 
 fn time_of(frame: Int) -> F64 { F64(frame) / frames_per_second }

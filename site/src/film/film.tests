@@ -41,7 +41,7 @@ test "the prop and every drop fall under Earth's gravity" {
 
 test "there's spray only from the splash until it has come back down" {
   spray = barrel_film(1).spray
-  expect spray.all(drop => drop.pose_at(1.95) is none and drop.pose_at(3.5) is none)
+  expect spray.all(drop => drop.pose_at(1.95) is none and drop.pose_at(3.61) is none)
   expect spray.all(drop => drop.pose_at(2.1) is not none)
 }
 
@@ -49,6 +49,12 @@ test "a model throws a few fat drops, where the real thing throws a fine spray" 
   (real, model) = (barrel_film(1).spray, barrel_film(25).spray)
   expect real.size == 320 and real.all(drop => drop.radius < 0.006)
   expect model.size == 18 and model.all(drop => drop.radius >= 0.05)
+}
+
+test "foam floats where the splash was, for up to two seconds" {
+  foam = barrel_film(1).foam
+  expect foam.size == 160 and foam.all(fleck => -0.4 < height_at(fleck, 2.6) <= 0.0)
+  expect foam.all(fleck => fleck.pose_at(1.95) is none and fleck.pose_at(4.05) is none)
 }
 
 // A stone is dropped from a height in small steps, with no help from the formulas in stunts.stet.

@@ -41,7 +41,7 @@ test "every trick reel has a splash to judge by" {
   }
 }
 
-test "nothing but its spray tells a model's film from the real thing's" {
+test "nothing but its water tells a model's film from the real thing's" {
   real = make_film(:viaduct, 3)
   model = make_film(:viaduct, 3, build: :model(Model { haste: 5, slowdown: 5 }))
   expect model.scene == real.scene and model.takes == real.takes and model.spray != real.spray
