@@ -1,0 +1,120 @@
+// The whole game as one plain value: a show, and the projectors that play its reels.
+import ./film/film
+import ./film/projector { Projector }
+import ./rules/marks { Verdict }
+import ./rules/pace { Pace }
+import ./rules/reels { Build, Model, SpeedReel, TrickReel }
+import ./rules/show { Show }
+import ./sets/studio
+
+// The model that's shown in the intermission.
+pub const sample_build = Build.model(Model { haste: 4, slowdown: 4 })
+
+// For this many seconds a new stage takes no answer, so that a double click can't skip it.
+const settling_time = 0.5
+
+// `projector` is the one that the audience pedals, and `alongside` shows the truth next to it.
+pub type Cinema {
+  pub readonly show: Show,
+  pub readonly projector: Projector,
+  pub readonly alongside: Projector?,
+  pub readonly seconds_in_stage: F64,
+}
+  // There's a second screen just when an answer has been given, and it shows the very same film.
+  claim (@alongside is not none) == (@show.stage is :comparing(_) | :unmasking(_))
+  claim if @alongside is some(other) { identical(other.film, @projector.film) }
+
+// The title plays a practice film, which isn't scored and opens at its natural speed.
+pub fn Cinema.new(seed: Int) -> Cinema {
+  practice = Projector(Frozen.of(studio.make_film(:alley, seed)), 1.0)
+  Cinema { show: Show(seed), projector: practice, alongside: none, seconds_in_stage: settling_time }
+}
+
+pub fn Cinema.can_pedal(self) -> Bool { @show.stage is :title | :pedaling(_) }
+
+fn Cinema.is_settled(self) -> Bool { @seconds_in_stage >= settling_time }
+
+pub fn Cinema.pedal(edit self, new_pace: Pace) {
+  // Pedaling changes the pace, and not the film, the place in it or the answers.
+  claim @projector.pace == if old @can_pedal() { new_pace } else { old @projector.pace }
+  claim identical(@projector.film, old @projector.film)
+  claim identical(@projector.gearing, old @projector.gearing)
+  claim identical(@projector.playhead, old @projector.playhead)
+  claim identical(@show, old @show) and identical(@alongside, old @alongside)
+  claim film.shoot never called
+
+  if @can_pedal() { @projector.pedal(new_pace) }
+}
+
+pub fn Cinema.run(edit self, seconds: F64) {
+  claim identical(@projector.film, old @projector.film) and identical(@show, old @show)
+  claim @projector.pace == old @projector.pace
+  claim film.shoot never called
+
+  @seconds_in_stage += seconds
+  _ = @projector.run(seconds)
+  if edit @alongside is some(other) {
+    // Two speeds are easiest to compare when both films keep starting together.
+    if other.run(seconds) and @show.stage is :comparing(_) { @projector.rewind() }
+  }
+}
+
+// Moves on from a stage that isn't waiting for an answer. Only this puts a new film in.
+pub fn Cinema.go_on(edit self) {
+  claim if old @show.stage is :pedaling(_) | :judging(_) { identical(self, old self) }
+  claim film.shoot.calls.size <= 1
+
+  if not @is_settled() or @show.stage is :pedaling(_) | :judging(_) | :credits { return }
+  @show.go_on()
+  @alongside = none
+  @seconds_in_stage = 0.0
+  match @show.stage {
+    :pedaling(reel) => @projector = thread_speed_reel(reel)
+    :judging(reel) => @projector = thread_trick_reel(reel)
+    :intermission => {
+      @projector =
+        thread_trick_reel(TrickReel { setting: :lighthouse, seed: 0, build: sample_build })
+    }
+    else => return
+  }
+}
+
+fn thread_speed_reel(reel: SpeedReel) -> Projector {
+  made = studio.make_film(reel.setting, reel.seed)
+  Projector(Frozen.of(made), pace.speedup(F64(pace.opening - reel.true_pace)))
+}
+
+fn thread_trick_reel(reel: TrickReel) -> Projector {
+  made = studio.make_film(reel.setting, reel.seed, build: reel.build)
+  Projector(Frozen.of(made), reel.build.screen_speed())
+}
+
+// Takes the pace that's being pedaled as the guess, and starts the true speed alongside.
+pub fn Cinema.guess(edit self) {
+  claim identical(@projector.film, old @projector.film)
+  claim if old @is_settled() and old @show.stage is :pedaling(reel) {
+    @show.stage == :comparing(marks.Guess { reel, pace: @projector.pace })
+      and @projector.pace == old @projector.pace
+      and @alongside is some(other)
+      and other.gearing == 1.0
+      and other.pace == pace.opening
+  }
+
+  if not @is_settled() or @show.stage is not :pedaling(_) { return }
+  @show.guess(@projector.pace)
+  @projector.rewind()
+  @alongside = Projector(@projector.film, 1.0)
+  @seconds_in_stage = 0.0
+}
+
+// Takes a verdict, and starts the film alongside at the speed that it happened on the set.
+pub fn Cinema.call(edit self, verdict: Verdict) {
+  claim identical(@projector.film, old @projector.film)
+
+  :judging(reel) = @show.stage else return
+  if not @is_settled() { return }
+  @show.call(verdict)
+  @projector.rewind()
+  @alongside = Projector(@projector.film, F64(reel.build.haste()))
+  @seconds_in_stage = 0.0
+}
