@@ -1,30 +1,36 @@
-import browser
-import random
-import ./art/picture
-import ./film/film
-import ./sets/warehouse
-import ./ui/painter { Painter }
-
-fn play(canvas: HTMLCanvasElement) {
-  pen = canvas.get_context("2d") else return
-  var rng = random.new(1)
-  reel = film.shoot(warehouse.stage(edit rng), 1, 1)
-  painter = Painter { pen, tint: reel.scene.tint }
-  loop {
-    seconds = await Window.next_frame() / 1000.0
-    painter.begin()
-    painter.paint(picture.still(reel, seconds.floor_mod(film.length)))
-  }
-}
+import ./rules/show
+import ./ui/desk { Desk }
+import ./ui/game
+import ./ui/screens { Stage }
 
 view Page() {
-  <main>
-    <canvas
-      width="1200"
-      height="900"
-      role="img"
-      aria-label="The film"
-      on.mount={await play(element)}
-    ></canvas>
-  </main>
+  <div class="house dark">
+    <header>
+      <h1>"Pedal the Projector"</h1>
+      <Progress/>
+    </header>
+    <main>
+      <Stage/>
+      <Desk/>
+    </main>
+  </div>
+}
+
+// A strip of film with a frame for each reel, which shows the stars that it earned.
+view Progress() {
+  live stars = game.show.stars_by_reel()
+
+  <div class="progress">
+    <p>
+      if game.show.reel_number() is some(number) { "Reel {number} of {show.reel_count}" }
+    </p>
+    <ol aria-hidden="true">
+      for at in 0..show.reel_count {
+        <li class.current={game.show.reel_number() == at + 1}>
+          if @stars.get(at) is some(earned) { "{earned}" }
+        </li>
+      }
+    </ol>
+    <p class="total">"★ {game.show.stars()}"</p>
+  </div>
 }

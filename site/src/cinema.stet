@@ -10,7 +10,7 @@ import ./sets/studio
 // The model that's shown in the intermission.
 pub const sample_build = Build.model(Model { haste: 4, slowdown: 4 })
 
-// For this many seconds a new stage takes no answer, so that a double click can't skip it.
+// For this many seconds a new stage takes no answer, so that a key pressed twice can't skip it.
 const settling_time = 0.5
 
 // `projector` is the one that the audience pedals, and `alongside` shows the truth next to it.

@@ -113,12 +113,25 @@ pub data Swing { prop: Prop, radius: F64, pivot: Point, length: F64, reach: F64 
 
 const steps_per_pose = 8
 
+// The pendulum's angular acceleration when it's held out level. A prop turns as it swings, which
+// slows it a little, and each is taken to be a square plate.
+fn Swing.pull(self) -> F64 {
+  gravity.earth / (@length + 2.0 * @radius * @radius / (3.0 * @length))
+}
+
+fn Swing.widest_angle(self) -> F64 { (@reach / @length).asin() }
+
+// The time to go there and back, to within a part in a thousand.
+pub fn Swing.period(self) -> F64 {
+  square = @widest_angle() * @widest_angle()
+  2.0 * pi / @pull().sqrt() * (1.0 + square / 16.0 + 11.0 * square * square / 3072.0)
+}
+
 // A wide swing has no simple formula, so this follows the pendulum in small leapfrog steps.
 pub fn Swing.poses(self, count: Size, interval: F64) -> List<Pose> {
-  // A prop turns as it swings, which slows it a little. Each is taken to be a square plate.
-  pull = gravity.earth / (@length + 2.0 * @radius * @radius / (3.0 * @length))
+  pull = @pull()
   step = interval / F64(steps_per_pose)
-  var angle = (@reach / @length).asin(), spin = 0.0
+  var angle = @widest_angle(), spin = 0.0
   var poses = List<Pose>()
   for _ in 0..count {
     poses.push(Pose { center: @pivot + point(angle.sin(), -angle.cos()) * @length, turn: angle })

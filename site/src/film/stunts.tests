@@ -51,6 +51,12 @@ test "a pendulum keeps the time that the textbooks give" {
   expect period(Swing { ..bob, radius: 0.5 }).is_near(2.167, 0.005)
 }
 
+test "the period that's quoted is the one that's filmed" {
+  for swing in [bob, Swing { ..bob, reach: 0.866 }, Swing { ..bob, radius: 0.5, length: 2.0 }] {
+    expect swing.period().is_near(period(swing), 0.005)
+  }
+}
+
 test "a swing neither gains nor loses height" {
   late = Swing { ..bob, reach: 0.6 }.poses(600, 1.0 / 60.0)[450..].map(pose => pose.center.x)
   expect (late.max() else 0.0).is_near(0.6, 0.001) and (late.min() else 0.0).is_near(-0.6, 0.001)

@@ -1,0 +1,67 @@
+// The controls under the stage, and what the projectionist has to say.
+import icons { Icon }
+import ../rules/marks { Guess }
+import ../rules/pace
+import ./game
+import ./words
+
+pub view Desk() {
+  <section class="desk" aria-label="Controls">
+    match game.show.stage {
+      :title => {
+        <Pedals>"Try the pedals. This one isn't scored."</Pedals>
+        <Onward>"Start the show"</Onward>
+      }
+      :pedaling(_) => {
+        <Pedals>"Too frantic, or too floaty? Pedal until it looks natural."</Pedals>
+        <button class="primary big" autofocus on.click={game.guess()}>"That looks natural"</button>
+      }
+      :comparing(guess) => {
+        <GuessReport guess={guess}/>
+        <Onward>"Next"</Onward>
+      }
+      else => <Onward>"Next"</Onward>
+    }
+  </section>
+}
+
+view Onward(children: view()) {
+  <button class="primary big" autofocus on.click={game.go_on()}>children()</button>
+}
+
+view Pedals(children: view()) {
+  <div class="pedals">
+    <p>children()</p>
+    <div class="throttle">
+      <button on.click={game.nudge(-1)}><Icon name={icons.turtle}/>"Slower"</button>
+      <input
+        type="range"
+        aria-label="Pace"
+        aria-valuetext={words.cadence(game.current_pace)}
+        min={pace.slowest}
+        max={pace.fastest}
+        value={game.current_pace}
+        on.input={game.pedal(value)}
+      />
+      <button on.click={game.nudge(1)}><Icon name={icons.rabbit}/>"Faster"</button>
+    </div>
+    <p class="cadence">{words.cadence(game.current_pace)}</p>
+  </div>
+}
+
+view GuessReport(guess: Guess) {
+  <div class="report" role="status">
+    <h2>
+      {words.guess_headline(guess)}
+      <Stars earned={guess.stars()} most={marks.stars_per_guess}/>
+    </h2>
+    <p>{words.guess_summary(guess)}</p>
+    <p>{words.timing(game.blocking.lead, guess.speed())}</p>
+  </div>
+}
+
+view Stars(earned: Int, most: Int) {
+  <span class="stars" role="img" aria-label="{earned} of {most} stars">
+    for star in 0..most { <span class.earned={star < earned}>"★"</span> }
+  </span>
+}

@@ -1,0 +1,33 @@
+// The page's state, and the clock that drives it.
+import router
+import ../cinema { Cinema }
+import ../rules/pace { Pace }
+
+const show_numbers = 1_000_000
+
+// An address such as /?show=7 opens the same twelve reels for everyone.
+pub var show_number = router.query("show")?.to_int() else Random.below(show_numbers)
+pub var cinema = Cinema(@show_number)
+
+// The cinema changes in every frame, so views read these parts of it, which seldom do.
+pub live show = @cinema.show
+pub live current_pace = @cinema.projector.pace
+pub live blocking = @cinema.projector.film.scene.blocking
+
+// Films loop, so even a long gap between frames needs no special care.
+task run_projectors {
+  var last_frame = await Window.next_frame()
+  loop {
+    now = await Window.next_frame()
+    @cinema.run((now - last_frame) / 1000.0)
+    last_frame = now
+  }
+}
+
+pub fn pedal(new_pace: Pace) { @cinema.pedal(new_pace) }
+
+pub fn nudge(notches: Int) { pedal(pace.nudged(@current_pace, notches)) }
+
+pub fn guess() { @cinema.guess() }
+
+pub fn go_on() { @cinema.go_on() }

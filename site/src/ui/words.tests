@@ -1,0 +1,29 @@
+import ../film/point { point }
+import ../film/stunts { Fall, Swing }
+import ../rules/reels { SpeedReel }
+
+fn guess_off_by(notches: Pace) -> Guess {
+  Guess { reel: SpeedReel { setting: :inn, seed: 0, true_pace: 0 }, pace: notches }
+}
+
+test "a guess is reported as a speed and a gravity" {
+  expect guess_summary(guess_off_by(12)) == "You ran it 41% too fast, as if gravity were 19.6 m/s²."
+  expect guess_summary(guess_off_by(-24)) == "You ran it 50% too slow, as if gravity were 2.5 m/s²."
+  expect guess_summary(guess_off_by(0)).starts_with("You ran it at its true speed")
+}
+
+test "a headline says which way a poor guess went" {
+  expect guess_headline(guess_off_by(7)) == "A little hasty."
+  expect guess_headline(guess_off_by(-7)) == "A little dreamy."
+  expect guess_headline(guess_off_by(9)) == "Pure slapstick!"
+  expect guess_headline(guess_off_by(-9)) == "Was this shot on the Moon?"
+}
+
+test "a stunt is timed in life and on the screen" {
+  fall = Fall { prop: :ball, radius: 1.0, from: point(0.0, 5.905), to: point(3.0, 1.0), start: 1.0 }
+  expect timing(:fall(fall), 2.0) == "A fall of 4.9 m takes 1.00 s in life, and took 0.50 s here."
+
+  swing = Swing { prop: :lamp, radius: 0.0, pivot: point(0.0, 5.0), length: 1.0, reach: 0.01 }
+  expect timing(:swing(swing), 0.5)
+    == "A 1.0 m swing, there and back, takes 2.01 s in life, and took 4.01 s here."
+}

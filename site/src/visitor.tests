@@ -1,0 +1,16 @@
+// Steps that the page tests share.
+import test_tabs { BrowserTab, open_blank_tab, wait }
+
+// Every frame has to be drawn, so the tests take few of them.
+pub fn open_show(number: Int) -> BrowserTab {
+  tab = open_blank_tab()
+  tab.set_frame_rate(4)
+  tab.visit("/?show={number}")
+  tab
+}
+
+// Clicks a button, and then looks at the next stage for a moment, as anyone would.
+pub fn choose(tab: BrowserTab, button: Str) {
+  tab.click(button)
+  wait(750ms)
+}
