@@ -65,13 +65,26 @@ h1 { color: var(--gold); font-size: 1rem; letter-spacing: 0.12em; text-transform
   display: flex;
   align-items: center;
   justify-content: center;
+  position: relative;
   gap: 1.25rem;
   background: radial-gradient(ellipse 62% 95% at 50% 50%, #120c0af0 45%, #120c0a40), var(--folds);
-  box-shadow: inset 0 1.5rem 1.5rem -1rem var(--dark), inset 0 -2rem 2rem -1rem var(--dark);
+  box-shadow: inset 0 1.5rem 1.5rem -1rem var(--dark);
+}
+
+/* The audience's heads hide only the bare ground at the foot of the picture. */
+.stage::after {
+  content: "";
+  position: absolute;
+  inset: auto 0 -1px;
+  height: clamp(2rem, 10cqh, 4.5rem);
+  background: url(./audience.svg) center bottom / auto 100% repeat-x;
+  filter: drop-shadow(0 -1px 1px #f3e7cd40);
+  pointer-events: none;
 }
 
 /* Screens are as large as the stage allows, with room for a caption. */
 .stage > * { width: min(47cqw, (100cqh - 3.75rem) * 4 / 3); margin: 0 }
+.stage > figure { display: flex; flex-direction: column-reverse }
 .stage > :only-child { width: min(94cqw, (100cqh - 3.75rem) * 4 / 3) }
 
 .screen, .intertitle {
@@ -98,7 +111,6 @@ figcaption {
   gap: 0 0.75rem;
   height: 2rem;
   margin: 0;
-  padding-top: 0.5rem;
   color: var(--faded);
   font-size: 1rem;
   white-space: nowrap;
@@ -110,7 +122,7 @@ figcaption strong { color: var(--cream) }
   container-type: inline-size;
   display: grid;
   place-content: center;
-  margin-bottom: 2rem;
+  margin-top: 2rem;
   text-align: center;
 }
 
@@ -138,10 +150,10 @@ figcaption strong { color: var(--cream) }
 
 .desk {
   display: grid;
-  grid-template-columns: minmax(0, 1fr) 13rem;
+  grid-template-columns: 13rem minmax(0, 1fr) 13rem;
   align-items: center;
   gap: 0.75rem 2rem;
-  width: min(100%, 70rem);
+  width: min(100%, 76rem);
   min-height: 9rem;
   margin-inline: auto;
   padding: 0.25rem 1.25rem 0.5rem;
@@ -152,10 +164,13 @@ button.big { min-height: 3.25rem; font-size: 1.1rem; font-weight: bold }
 button.primary { background: var(--gold); color: var(--dark) }
 button.primary:hover { background: #f2cd83 }
 
+.rider { width: 100% }
+
 .pedals { display: grid; gap: 0.5rem; text-align: center }
 .throttle { display: flex; align-items: center; gap: 0.75rem }
 .throttle input { flex: 1; min-width: 0; accent-color: var(--gold) }
-.cadence { color: var(--gold); font-variant-numeric: tabular-nums lining-nums; font-weight: bold }
+.rhythm { display: flex; align-items: center; justify-content: center; gap: 0.75rem }
+.cadence { min-width: 4.5rem; color: var(--gold); font-variant-numeric: tabular-nums lining-nums; font-weight: bold }
 
 .report { display: grid; gap: 0.35rem }
 .report h2 { font-size: 1.5rem; font-style: italic }

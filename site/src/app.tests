@@ -39,3 +39,14 @@ test "pressing Enter twice neither guesses nor skips the true speed" {
 
   expect tab.is_visible("Reel 1 of 12") and tab.is_visible(role(:img, "True speed"))
 }
+
+test "tapping four times a second pedals at 120 rpm, which the rider keeps up" {
+  tab = open_show(7)
+  for _ in 0..4 {
+    tab.click("Tap in rhythm to pedal")
+    wait(250ms)
+  }
+
+  wait(3s)
+  expect tab.texts(css(".cadence")) == ["120 rpm"] and tab.value("Pace") == "24"
+}

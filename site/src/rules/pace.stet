@@ -18,6 +18,11 @@ pub fn speedup(notches: F64) -> F64 { (notches / notches_per_doubling).exp2() }
 // Turns of the pedals in a minute.
 pub fn cadence(pace: Pace) -> F64 { opening_cadence * speedup(F64(pace)) }
 
+pub fn nearest_to(turns_a_minute: F64) -> Pace {
+  notches = notches_per_doubling * (turns_a_minute / opening_cadence).log2()
+  notches.round().to_int_clamped(slowest, fastest)
+}
+
 pub fn nudged(pace: Pace, notches: Int) -> Pace { (pace + notches).clamp(slowest, fastest) }
 
 expect speedup(0.0) == 1.0 and speedup(24.0) == 2.0 and speedup(-24.0) == 0.5

@@ -3,10 +3,12 @@ import icons { Icon }
 import ../rules/marks { Guess }
 import ../rules/pace
 import ./game
+import ./rider { Rider }
 import ./words
 
 pub view Desk() {
   <section class="desk" aria-label="Controls">
+    <Rider/>
     match game.show.stage {
       :title => {
         <Pedals>"Try the pedals. This one isn't scored."</Pedals>
@@ -45,7 +47,12 @@ view Pedals(children: view()) {
       />
       <button on.click={game.nudge(1)}><Icon name={icons.rabbit}/>"Faster"</button>
     </div>
-    <p class="cadence">{words.cadence(game.current_pace)}</p>
+    <div class="rhythm">
+      <p class="cadence">{words.cadence(game.current_pace)}</p>
+      <button on.click={game.stroke(event.time_stamp)}>
+        <Icon name={icons.footprints}/>"Tap in rhythm to pedal"
+      </button>
+    </div>
   </div>
 }
 

@@ -2,12 +2,14 @@
 import router
 import ../cinema { Cinema }
 import ../rules/pace { Pace }
+import ../rules/strokes { Strokes }
 
 const show_numbers = 1_000_000
 
 // An address such as /?show=7 opens the same twelve reels for everyone.
 pub var show_number = router.query("show")?.to_int() else Random.below(show_numbers)
 pub var cinema = Cinema(@show_number)
+var strokes = Strokes()
 
 // The cinema changes in every frame, so views read these parts of it, which seldom do.
 pub live show = @cinema.show
@@ -27,6 +29,10 @@ task run_projectors {
 pub fn pedal(new_pace: Pace) { @cinema.pedal(new_pace) }
 
 pub fn nudge(notches: Int) { pedal(pace.nudged(@current_pace, notches)) }
+
+pub fn stroke(time: F64) {
+  if @strokes.tap(time) is some(tapped) { pedal(tapped) }
+}
 
 pub fn guess() { @cinema.guess() }
 
