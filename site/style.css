@@ -172,7 +172,9 @@ button.primary:hover { background: #f2cd83 }
 .rhythm { display: flex; align-items: center; justify-content: center; gap: 0.75rem }
 .cadence { min-width: 4.5rem; color: var(--gold); font-variant-numeric: tabular-nums lining-nums; font-weight: bold }
 
-.report { display: grid; gap: 0.35rem }
+.verdicts { display: grid; gap: 0.6rem }
+
+.report { display: grid; gap: 0.35rem; outline: none }
 .report h2 { font-size: 1.5rem; font-style: italic }
 .report p + p { color: var(--faded) }
 

@@ -1,5 +1,5 @@
 import test_tabs { css, role, wait }
-import ./visitor { choose, open_show }
+import ./visitor { choose, open_show, play_first_act }
 
 with test_tabs
 
@@ -49,4 +49,26 @@ test "tapping four times a second pedals at 120 rpm, which the rider keeps up" {
 
   wait(3s)
   expect tab.texts(css(".cadence")) == ["120 rpm"] and tab.value("Pace") == "24"
+}
+
+// Show 7's second act opens with two reels that are full size, and then a 1:16 model slowed twice.
+test "a trick reel has no pedals, and is unmasked once it's called" {
+  tab = open_show(7)
+  play_first_act(tab, [0, 0, 0, 0, 0, 0])
+  choose(tab, "Start part two")
+  tab.press("enter")
+  expect tab.is_visible("Reel 7 of 12") and tab.count(css("input")) == 0
+  expect tab.has_text(css("figcaption"), "is billed as") and tab.count(css("figure")) == 1
+
+  choose(tab, "Full size")
+  expect tab.has_text(role(:status), "Yes, full size!") and tab.is_visible(role(:img, "On the set"))
+  choose(tab, "Next")
+  choose(tab, "A model")
+  expect tab.has_text(role(:status), "No, that one was full size.")
+  choose(tab, "Next")
+  choose(tab, "Full size")
+  expect tab.has_text(role(:status), "Fooled! It was a model.")
+  expect tab.has_text(role(:status), "A 1:16 model, slowed 2×.")
+  expect tab.is_visible("It needed slowing 4×, so everything fell 100% too fast.")
+  expect tab.texts(css(".progress li")) == ["0", "0", "0", "0", "0", "0", "2", "0", "0", "", "", ""]
 }

@@ -14,3 +14,13 @@ pub fn choose(tab: BrowserTab, button: Str) {
   tab.click(button)
   wait(750ms)
 }
+
+// Plays from the title to the intermission, guessing these paces.
+pub fn play_first_act(tab: BrowserTab, paces: [Int]) {
+  choose(tab, "Start the show")
+  for pace in paces {
+    tab.type("Pace", "{pace}")
+    choose(tab, "That looks natural")
+    choose(tab, "Next")
+  }
+}

@@ -1,5 +1,5 @@
-// Doors and people, by which a scene's scale is judged. Each is exactly 1 tall, hat and all, and
-// stands on the origin. Nobody walks, since a stride would give away the speed.
+// Doors and people, by which a scene's scale is judged. Each stands on the origin and is 1 tall,
+// hat and all. Nobody walks, since a stride would give away the speed.
 import ../film/blocking { Subject }
 import ./sketch { Sketch, Tone }
 
@@ -98,5 +98,20 @@ pub fn lady() -> Sketch {
   it.oval(0.0, 0.905, 0.24, 0.035, 8)
   it.oval(0.0, 0.93, 0.12, 0.07, 8)
   it.line([(0.03, 0.94), (0.06, 0.985), (0.11, 0.99)], 0.02, 95)
+  it
+}
+
+// Someone in shirtsleeves, with a camera on a tripod to their right.
+pub fn operator() -> Sketch {
+  var it = body(80, 50)
+  it.box(-0.116, 0.398, 0.232, 0.09, 50)
+  it.polygon([(-0.11, 0.48), (0.11, 0.48), (0.07, 0.78), (0.0, 0.66), (-0.07, 0.78)], 40)
+  it.oval(-0.008, 0.832, 0.07, 0.016, 6)
+  it.oval(0.0, 0.915, 0.135, 0.06, 50)
+  it.oval(-0.055, 0.897, 0.1, 0.018, 50)
+  it.line([(0.13, 0.0), (0.23, 0.7), (0.33, 0.0)], 0.016, 62)
+  for x in [0.19, 0.265] { it.disc(x, 0.845, 0.037, 62) }
+  it.box(0.16, 0.69, 0.135, 0.125, 4)
+  it.box(0.295, 0.73, 0.04, 0.045, 62)
   it
 }

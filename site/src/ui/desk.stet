@@ -1,6 +1,6 @@
 // The controls under the stage, and what the projectionist has to say.
 import icons { Icon }
-import ../rules/marks { Guess }
+import ../rules/marks { Call, Guess }
 import ../rules/pace
 import ./game
 import ./rider { Rider }
@@ -22,7 +22,21 @@ pub view Desk() {
         <GuessReport guess={guess}/>
         <Onward>"Next"</Onward>
       }
-      else => <Onward>"Next"</Onward>
+      :intermission => {
+        <div class="report">
+          <h2>"Intermission"</h2>
+          <p>
+            "The rider holds steady now. The next six reels run just as the studio released them."
+          </p>
+        </div>
+        <Onward>"Start part two"</Onward>
+      }
+      :judging(_) => <Question/>
+      :unmasking(call) => {
+        <CallReport call={call}/>
+        <Onward>"Next"</Onward>
+      }
+      :credits => <p>"The end"</p>
     }
   </section>
 }
@@ -64,6 +78,29 @@ view GuessReport(guess: Guess) {
     </h2>
     <p>{words.guess_summary(guess)}</p>
     <p>{words.timing(game.blocking.lead, guess.speed())}</p>
+  </div>
+}
+
+// The question takes the focus, so that Enter doesn't pick an answer by accident.
+view Question() {
+  <div class="report" tabindex="-1" autofocus>
+    <h2>"Full size, or a slowed-down model?"</h2>
+    <p>"Do things fall as they should for their size? Does the water look right?"</p>
+  </div>
+  <div class="verdicts">
+    <button class="primary big" on.click={game.call(:full_size)}>"Full size"</button>
+    <button class="primary big" on.click={game.call(:model)}>"A model"</button>
+  </div>
+}
+
+view CallReport(call: Call) {
+  <div class="report" role="status">
+    <h2>
+      {words.call_headline(call)}
+      <Stars earned={call.stars()} most={marks.stars_per_call}/>
+    </h2>
+    <p>{words.build_summary(call.reel.build, game.blocking.yardstick)}</p>
+    <p>{words.clue(call.reel.build)}</p>
   </div>
 }
 

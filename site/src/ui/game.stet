@@ -1,6 +1,7 @@
 // The page's state, and the clock that drives it.
 import router
 import ../cinema { Cinema }
+import ../rules/marks { Verdict }
 import ../rules/pace { Pace }
 import ../rules/strokes { Strokes }
 
@@ -35,5 +36,7 @@ pub fn stroke(time: F64) {
 }
 
 pub fn guess() { @cinema.guess() }
+
+pub fn call(verdict: Verdict) { @cinema.call(verdict) }
 
 pub fn go_on() { @cinema.go_on() }

@@ -1,13 +1,15 @@
 // The stage, and whatever is projected on it.
 import browser
+import ../art/backlot
 import ../art/picture
-import ../film/projector { Projector }
+import ../cinema { Cinema }
+import ../rules/reels { Build }
 import ./game
 import ./painter { Painter }
 import ./words
 
 // What a screen shows.
-type Feed = pedaled | true_speed
+type Feed = pedaled | true_speed | backlot(Build)
 
 pub view Stage() {
   live size = words.stated_size(game.blocking.yardstick)
@@ -23,7 +25,24 @@ pub view Stage() {
         <Screen feed={:pedaled} title="Your speed">{words.cadence(guess.pace)}</Screen>
         <Screen feed={:true_speed} title="True speed">{words.cadence(guess.reel.true_pace)}</Screen>
       }
-      else => <p>"Intermission"</p>
+      :intermission => {
+        <IntermissionCard/>
+        <Screen feed={:backlot(cinema.sample_build)} title="In the studio">
+          {words.build_name(cinema.sample_build)}
+        </Screen>
+      }
+      :judging(reel) => {
+        <Screen feed={:pedaled} title={reel.setting.title}>
+          {words.billed_size(game.blocking.yardstick)}
+        </Screen>
+      }
+      :unmasking(call) => {
+        <Screen feed={:pedaled} title="On the screen">"as you saw it"</Screen>
+        <Screen feed={:backlot(call.reel.build)} title="On the set">
+          "as fast as it happened"
+        </Screen>
+      }
+      :credits => <p>"The end"</p>
     }
   </section>
 }
@@ -37,6 +56,18 @@ view TitleCard() {
       "splash as they do in life."
     </p>
     <p class="billing">"Twelve short reels, with gravity as itself"</p>
+  </article>
+}
+
+view IntermissionCard() {
+  <article class="intertitle">
+    <p class="billing">"Part two"</p>
+    <h2>"Giants or Toys?"</h2>
+    <p>
+      "Small things finish falling sooner. So a studio films its model with a fast camera, and "
+      "plays it back slowly. Can you tell?"
+    </p>
+    <p class="billing">"Time the falls, and watch the water"</p>
   </article>
 }
 
@@ -58,17 +89,25 @@ view Screen(feed: Feed, title: Str, children: view()) {
 fn project(canvas: HTMLCanvasElement, feed: Feed) {
   pen = canvas.get_context("2d") else return
   loop {
-    match feed {
-      :pedaled => paint_film(pen, game.cinema.projector)
-      :true_speed => if game.cinema.alongside is some(other) { paint_film(pen, other) }
-    }
-
+    paint(pen, feed, game.cinema)
     _ = await Window.next_frame()
   }
 }
 
-fn paint_film(pen: CanvasRenderingContext2D, projector: Projector) {
-  painter = Painter { pen, tint: projector.film.scene.tint }
+fn paint(pen: CanvasRenderingContext2D, feed: Feed, now: Cinema) {
+  film = now.projector.film
+  playhead = if feed != :pedaled and now.alongside is some(other) {
+    other.playhead
+  } else {
+    now.projector.playhead
+  }
+
+  painter = Painter { pen, tint: film.scene.tint }
   painter.begin()
-  painter.paint(picture.still(projector.film, projector.playhead))
+  match feed {
+    :pedaled | :true_speed => painter.paint(picture.still(film, playhead))
+    :backlot(build) => {
+      painter.paint(backlot.behind_the_scenes(film, playhead, build, now.seconds_in_stage))
+    }
+  }
 }

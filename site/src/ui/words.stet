@@ -2,8 +2,9 @@
 import ../film/blocking { Yardstick }
 import ../film/stunts { Stunt }
 import ../rules/gravity
-import ../rules/marks { Guess }
+import ../rules/marks { Call, Guess }
 import ../rules/pace { Pace }
+import ../rules/reels { Build }
 
 pub fn cadence(at: Pace) -> Text { "{pace.cadence(at).to_fixed(0)} rpm" }
 
@@ -11,6 +12,11 @@ pub fn acceleration(value: F64) -> Text { "{value.to_fixed(1)} m/s²" }
 
 pub fn stated_size(yardstick: Yardstick) -> Text {
   "The {yardstick.subject.title} is {yardstick.label()} tall."
+}
+
+// In a trick reel, the size may be a fiction.
+pub fn billed_size(yardstick: Yardstick) -> Text {
+  "The {yardstick.subject.title} is billed as {yardstick.label()} tall."
 }
 
 // As in "12% too fast".
@@ -44,4 +50,39 @@ pub fn timing(stunt: Stunt, speed: F64) -> Text {
   }
 
   "{what} takes {seconds.to_fixed(2)} s in life, and took {(seconds / speed).to_fixed(2)} s here."
+}
+
+pub fn call_headline(call: Call) -> Str {
+  match (call.is_right(), call.verdict) {
+    (true, :model) => "Yes, a model!"
+    (true, :full_size) => "Yes, full size!"
+    (false, :model) => "No, that one was full size."
+    (false, :full_size) => "Fooled! It was a model."
+  }
+}
+
+pub fn build_name(build: Build) -> Text {
+  if build == :full_size { return "Full size" }
+  "1:{build.scale()} model, slowed {build.slowdown()}×"
+}
+
+pub fn build_summary(build: Build, yardstick: Yardstick) -> Text {
+  subject = yardstick.subject.title
+  if build == :full_size { return "The {subject} really was {yardstick.label()} tall." }
+  centimeters = F64(yardstick.centimeters) / F64(build.scale())
+  "A {build_name(build)}. The {subject} was a doll {centimeters.to_fixed(0)} cm tall."
+}
+
+// What could have given the answer away.
+pub fn clue(build: Build) -> Text {
+  if build == :full_size {
+    return "Each fall took just as long as it should, and threw a fine spray."
+  }
+
+  if build.tempo() == :natural {
+    return "That's just the slowing it needed, so no fall could give it away. But drops of water "
+      + "don't shrink: see how fat they look."
+  }
+
+  "It needed slowing {build.haste()}×, so everything fell {speed_error(build.screen_speed())}."
 }

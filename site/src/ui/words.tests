@@ -1,6 +1,6 @@
 import ../film/point { point }
 import ../film/stunts { Fall, Swing }
-import ../rules/reels { SpeedReel }
+import ../rules/reels { Model, SpeedReel }
 
 fn guess_off_by(notches: Pace) -> Guess {
   Guess { reel: SpeedReel { setting: :inn, seed: 0, true_pace: 0 }, pace: notches }
@@ -26,4 +26,14 @@ test "a stunt is timed in life and on the screen" {
   swing = Swing { prop: :lamp, radius: 0.0, pivot: point(0.0, 5.0), length: 1.0, reach: 0.01 }
   expect timing(:swing(swing), 0.5)
     == "A 1.0 m swing, there and back, takes 2.01 s in life, and took 4.01 s here."
+}
+
+test "a model is explained by its scale, its doll and its clue" {
+  docker = Yardstick { subject: :docker, foot: point(0.0, 0.0), centimeters: 180 }
+  hurried = Build.model(Model { haste: 3, slowdown: 2 })
+  expect build_summary(hurried, docker)
+    == "A 1:9 model, slowed 2×. The docker was a doll 20 cm tall."
+  expect clue(hurried) == "It needed slowing 3×, so everything fell 50% too fast."
+  expect clue(:model(Model { haste: 2, slowdown: 4 })).ends_with("50% too slow.")
+  expect clue(:model(Model { haste: 6, slowdown: 6 })).contains("drops of water")
 }
