@@ -146,6 +146,32 @@ figcaption strong { color: var(--cream) }
   text-transform: uppercase;
 }
 
+.credits > * { margin-block: 1cqw }
+.credits h2 { color: var(--gold); font-variant-numeric: lining-nums }
+
+.credits dl {
+  display: grid;
+  grid-template-columns: auto auto;
+  justify-content: center;
+  gap: 0.6cqw 3cqw;
+  margin-top: 3cqw;
+  font-size: 3.3cqw;
+}
+
+.credits :is(dt, dd) { margin: 0; font-size: inherit; font-weight: normal }
+.credits dt { color: var(--faded); text-align: end }
+.credits dd { text-align: start }
+
+/* The credits roll up into place, a line at a time. */
+@media (prefers-reduced-motion: no-preference) {
+  .credits > * { animation: roll 0.9s ease-out backwards }
+  .credits > :nth-child(2) { animation-delay: 0.3s }
+  .credits > :nth-child(3) { animation-delay: 0.9s }
+  .credits > :nth-child(n + 4) { animation-delay: 1.4s }
+}
+
+@keyframes roll { from { opacity: 0; translate: 0 5cqw } }
+
 /* The desk */
 
 .desk {
@@ -180,3 +206,8 @@ button.primary:hover { background: #f2cd83 }
 
 .stars { margin-inline-start: 0.6rem; color: #4a3b2a; font-style: normal; white-space: nowrap }
 .stars .earned { color: var(--gold) }
+
+/* Dialogs */
+
+dialog > header { display: flex; align-items: center; justify-content: space-between; gap: 1rem }
+dialog.record { width: min(56rem, 100% - 1.5rem); max-width: none }

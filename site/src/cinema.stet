@@ -32,7 +32,7 @@ pub fn Cinema.new(seed: Int) -> Cinema {
 
 pub fn Cinema.can_pedal(self) -> Bool { @show.stage is :title | :pedaling(_) }
 
-fn Cinema.is_settled(self) -> Bool { @seconds_in_stage >= settling_time }
+pub fn Cinema.is_settled(self) -> Bool { @seconds_in_stage >= settling_time }
 
 pub fn Cinema.pedal(edit self, new_pace: Pace) {
   // Pedaling changes the pace, and not the film, the place in it or the answers.

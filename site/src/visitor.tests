@@ -24,3 +24,12 @@ pub fn play_first_act(tab: BrowserTab, paces: [Int]) {
     choose(tab, "Next")
   }
 }
+
+// Plays from the intermission to the credits, pressing these buttons.
+pub fn play_second_act(tab: BrowserTab, verdicts: [Str]) {
+  choose(tab, "Start part two")
+  for verdict in verdicts {
+    choose(tab, verdict)
+    choose(tab, "Next")
+  }
+}

@@ -2,6 +2,7 @@
 import icons { Icon }
 import ../rules/marks { Call, Guess }
 import ../rules/pace
+import ./credits { Ending }
 import ./game
 import ./rider { Rider }
 import ./words
@@ -36,7 +37,7 @@ pub view Desk() {
         <CallReport call={call}/>
         <Onward>"Next"</Onward>
       }
-      :credits => <p>"The end"</p>
+      :credits => <Ending/>
     }
   </section>
 }

@@ -40,3 +40,13 @@ pub fn guess() { @cinema.guess() }
 pub fn call(verdict: Verdict) { @cinema.call(verdict) }
 
 pub fn go_on() { @cinema.go_on() }
+
+pub fn start_again() {
+  if not @cinema.is_settled() { return }
+
+  // A number in the address would bring the old show back at a reload.
+  if router.query("show") is not none { router.replace("./") }
+  @show_number = Random.below(show_numbers)
+  @cinema = Cinema(@show_number)
+  go_on()
+}

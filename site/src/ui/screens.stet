@@ -1,15 +1,18 @@
 // The stage, and whatever is projected on it.
 import browser
 import ../art/backlot
+import ../art/parade { parade }
 import ../art/picture
 import ../cinema { Cinema }
+import ../rules/gravity
 import ../rules/reels { Build }
+import ./credits { CreditsCard }
 import ./game
 import ./painter { Painter }
 import ./words
 
 // What a screen shows.
-type Feed = pedaled | true_speed | backlot(Build)
+type Feed = pedaled | true_speed | backlot(Build) | parade(F64)
 
 pub view Stage() {
   live size = words.stated_size(game.blocking.yardstick)
@@ -42,7 +45,12 @@ pub view Stage() {
           "as fast as it happened"
         </Screen>
       }
-      :credits => <p>"The end"</p>
+      :credits => {
+        <CreditsCard/>
+        <Screen feed={:parade(gravity.believed(game.show.guesses))} title="Your world">
+          "among the others, in m/s²"
+        </Screen>
+      }
     }
   </section>
 }
@@ -109,5 +117,6 @@ fn paint(pen: CanvasRenderingContext2D, feed: Feed, now: Cinema) {
     :backlot(build) => {
       painter.paint(backlot.behind_the_scenes(film, playhead, build, now.seconds_in_stage))
     }
+    :parade(believed) => Painter { pen, tint: :amber }.paint(parade(believed, now.seconds_in_stage))
   }
 }

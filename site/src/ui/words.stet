@@ -86,3 +86,19 @@ pub fn clue(build: Build) -> Text {
 
   "It needed slowing {build.haste()}×, so everything fell {speed_error(build.screen_speed())}."
 }
+
+pub fn home_world(guesses: [Guess]) -> Text {
+  world = gravity.nearest_world(gravity.believed(guesses)).title
+  if not gravity.are_steady(guesses) { return "That's nearest to {world}, but you never settled." }
+  "You'd feel most at home on {world}."
+}
+
+pub fn gravity_range(guesses: [Guess]) -> Text {
+  implied = guesses.map(guess => gravity.at_speed(guess.speed())).sorted()
+  "{implied[0].to_fixed(1)} to {acceleration(implied[implied.size - 1])}"
+}
+
+pub fn times_fooled(calls: [Call]) -> Text {
+  models = calls.filter(call => call.reel.build != :full_size)
+  "{models.count(call => not call.is_right())} of {models.size}"
+}

@@ -37,3 +37,9 @@ test "a model is explained by its scale, its doll and its clue" {
   expect clue(:model(Model { haste: 2, slowdown: 4 })).ends_with("50% too slow.")
   expect clue(:model(Model { haste: 6, slowdown: 6 })).contains("drops of water")
 }
+
+test "guesses that cancel out aren't praised as Earthly" {
+  expect home_world([guess_off_by(1), guess_off_by(-1)]) == "You'd feel most at home on Earth."
+  expect home_world([guess_off_by(15), guess_off_by(-15)])
+    == "That's nearest to Earth, but you never settled."
+}

@@ -1,0 +1,34 @@
+import test_tabs { BrowserTab, css, wait }
+import ./visitor { choose, open_show, play_first_act, play_second_act }
+
+with test_tabs
+
+fn column(tab: BrowserTab, number: Int) -> List<Text> {
+  tab.texts(css("tbody tr > :nth-child({number})"))
+}
+
+// Show 7's true paces are 15, 11, -12, -11, -15 and 12, so these are off by 4, 2, 8, 3, 5 and 2.
+// That's 4 on average, and 9.81 × 2^(2 × 4 / 24) = 12.4. Its third, fifth and sixth trick reels are
+// the models.
+test "the credits state the gravity that the guesses point to, and list each reel" {
+  set_time_limit(120s)
+  tab = open_show(7)
+  play_first_act(tab, [19, 13, -4, -8, -10, 14])
+  play_second_act(tab, ["A model", "Full size", "A model", "A model", "A model", "Full size"])
+  expect tab.texts(css(".credits h2")) == ["12.4 m/s²"]
+  expect tab.is_visible("You'd feel most at home on Neptune.")
+  expect tab.texts(css(".credits dd")) == ["9.8 m/s²", "11.0 to 15.6 m/s²", "1 of 3"]
+  expect tab.is_visible("19 stars out of 30")
+
+  tab.click("Reel by reel")
+  expect column(tab, 5) == ["2", "3", "1", "2", "2", "3", "0", "2", "2", "0", "2", "0"]
+  (films, truths, answers) = (column(tab, 2), column(tab, 3), column(tab, 4))
+  expect (films[2], truths[2], answers[2]) == ("This Side Up", "42 rpm", "53 rpm, 26% too fast")
+  expect (truths[11], answers[11]) == ("1:25 model, slowed 5×", "Full size")
+  tab.click("Close")
+
+  wait(1s)
+  choose(tab, "Another show")
+  expect tab.is_visible("Reel 1 of 12") and tab.texts(css(".total")) == ["★ 0"]
+  expect tab.address() == "/"
+}

@@ -1,0 +1,91 @@
+// The closing credits, and the record of each reel.
+import fields
+import extra/data_table
+import widgets/dialog
+import ../rules/gravity
+import ../rules/show { Show }
+import ./game
+import ./words
+
+pub view CreditsCard() {
+  live believed = gravity.believed(game.show.guesses)
+
+  <article class="intertitle credits">
+    <p class="billing">"The end"</p>
+    <p>"You seem to believe that gravity is"</p>
+    <h2>{words.acceleration(@believed)}</h2>
+    <p>{words.home_world(game.show.guesses)}</p>
+    <dl>
+      <dt>"Gravity, as itself"</dt>
+      <dd>{words.acceleration(gravity.earth)}</dd>
+      <dt>"Your reels ranged"</dt>
+      <dd>{words.gravity_range(game.show.guesses)}</dd>
+      <dt>"Models that fooled you"</dt>
+      <dd>{words.times_fooled(game.show.calls)}</dd>
+    </dl>
+  </article>
+}
+
+pub view Ending() {
+  var shows_record = false
+
+  <div class="report">
+    <h2>"{game.show.stars()} stars out of {show.most_stars}"</h2>
+    <p>
+      "A model 25 times smaller falls 5 times sooner. Slow its film 5 times, and only the water "
+      "knows."
+    </p>
+    <div class="row">
+      <button on.click={@shows_record = true}>"Reel by reel"</button>
+    </div>
+  </div>
+  <button class="primary big" autofocus on.click={game.start_again()}>"Another show"</button>
+  if @shows_record { <Record on.close={@shows_record = false}/> }
+}
+
+data Row { number: Int, film: Text, truth: Text, answer: Text, stars: Int }
+Row is fields.Fields
+
+fn rows(finished: Show) -> List<Row> {
+  var all = List<Row>()
+  for guess in finished.guesses {
+    all.push(Row {
+      number: all.size + 1,
+      film: guess.reel.setting.title,
+      truth: words.cadence(guess.reel.true_pace),
+      answer: "{words.cadence(guess.pace)}, {words.speed_error(guess.speed())}",
+      stars: guess.stars(),
+    })
+  }
+
+  for call in finished.calls {
+    all.push(Row {
+      number: all.size + 1,
+      film: call.reel.setting.title,
+      truth: words.build_name(call.reel.build),
+      answer: if call.verdict == :model { "A model" } else { "Full size" },
+      stars: call.stars(),
+    })
+  }
+
+  all
+}
+
+view Record(on.close) {
+  live columns = [
+    data_table.column("number", "Reel"),
+    data_table.column("film", "Film"),
+    data_table.column("truth", "The truth", sortable: false),
+    data_table.column("answer", "Your answer", sortable: false),
+    data_table.column("stars", "Stars", numeric: true),
+  ]
+  live table = data_table.table(rows(game.show), row => "{row.number}", @columns)
+
+  <dialog.Dialog class="record" aria-label="Reel by reel" on.close={on.close()}>
+    <header>
+      <h2>"Reel by reel"</h2>
+      <button autofocus on.click={on.close()}>"Close"</button>
+    </header>
+    <data_table.Table table={@table} label="Reels"/>
+  </dialog.Dialog>
+}
