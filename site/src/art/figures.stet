@@ -86,7 +86,7 @@ fn cook() -> Sketch {
 pub fn gentleman(is_hanging: Bool = false) -> Sketch {
   var it = body(8, 22, is_hanging: is_hanging)
   it.polygon([(-0.035, 0.785), (0.035, 0.785), (0.0, 0.63)], 94)
-  it.line([(-0.045, 0.842), (-0.025, 0.83), (0.01, 0.83), (0.03, 0.842)], 0.011, 4)
+  it.line([(-0.042, 0.826), (-0.008, 0.838), (0.026, 0.826)], 0.011, 4)
   it.box(-0.048, 0.9, 0.096, 0.1, 5)
   it.oval(0.0, 0.9, 0.16, 0.022, 5)
   it

@@ -1,18 +1,12 @@
 // The stage, and whatever is projected on it.
 import browser
-import ../art/backlot
-import ../art/parade { parade }
-import ../art/picture
-import ../cinema { Cinema }
+import ../cinema
 import ../rules/gravity
-import ../rules/reels { Build }
 import ./credits { CreditsCard }
+import ./feed { Feed }
 import ./game
 import ./painter { Painter }
 import ./words
-
-// What a screen shows.
-type Feed = pedaled | true_speed | backlot(Build) | parade(F64)
 
 pub view Stage() {
   live size = words.stated_size(game.blocking.yardstick)
@@ -97,26 +91,9 @@ view Screen(feed: Feed, title: Str, children: view()) {
 fn project(canvas: HTMLCanvasElement, feed: Feed) {
   pen = canvas.get_context("2d") else return
   loop {
-    paint(pen, feed, game.cinema)
+    painter = Painter { pen, tint: feed.tint(game.cinema) }
+    painter.begin()
+    painter.paint(feed.sketch(game.cinema))
     _ = await Window.next_frame()
-  }
-}
-
-fn paint(pen: CanvasRenderingContext2D, feed: Feed, now: Cinema) {
-  film = now.projector.film
-  playhead = if feed != :pedaled and now.alongside is some(other) {
-    other.playhead
-  } else {
-    now.projector.playhead
-  }
-
-  painter = Painter { pen, tint: film.scene.tint }
-  painter.begin()
-  match feed {
-    :pedaled | :true_speed => painter.paint(picture.still(film, playhead))
-    :backlot(build) => {
-      painter.paint(backlot.behind_the_scenes(film, playhead, build, now.seconds_in_stage))
-    }
-    :parade(believed) => Painter { pen, tint: :amber }.paint(parade(believed, now.seconds_in_stage))
   }
 }
