@@ -30,6 +30,8 @@ body, .house { background: var(--dark); color: var(--cream) }
 
 h1 { color: var(--gold); font-size: 1rem; letter-spacing: 0.12em; text-transform: uppercase }
 
+.tools { display: flex; gap: 0.25rem }
+
 .progress { display: flex; align-items: center; gap: 0.75rem; white-space: nowrap }
 .progress p { min-width: 6rem; color: var(--faded); font-size: 0.9rem; text-align: end }
 .progress .total { min-width: 2.5rem; color: var(--gold); text-align: start }
@@ -211,3 +213,6 @@ button.primary:hover { background: #f2cd83 }
 
 dialog > header { display: flex; align-items: center; justify-content: space-between; gap: 1rem }
 dialog.record { width: min(56rem, 100% - 1.5rem); max-width: none }
+dialog.help { width: min(38rem, 100% - 1.5rem); max-width: none }
+dialog.help p { margin-block: 0.75rem }
+dialog.help strong { color: var(--gold) }

@@ -1,18 +1,26 @@
+import icons { Icon }
 import ./rules/show
 import ./ui/desk { Desk }
 import ./ui/game
+import ./ui/keys
 import ./ui/screens { Stage }
 
 view Page() {
-  <div class="house dark">
+  <div class="house dark" on.keydown={keys.press(event)}>
     <header>
       <h1>"Pedal the Projector"</h1>
       <Progress/>
+      <div class="tools">
+        <button class="ghost small" on.click={keys.show_help()}>
+          <Icon name={icons.circle_question_mark}/><span>"How to play"</span>
+        </button>
+      </div>
     </header>
     <main>
       <Stage/>
       <Desk/>
     </main>
+    if keys.shows_help { <keys.Help/> }
   </div>
 }
 

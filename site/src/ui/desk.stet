@@ -59,6 +59,7 @@ view Pedals(children: view()) {
         max={pace.fastest}
         value={game.current_pace}
         on.input={game.pedal(value)}
+        on.keydown.enter.prevent={if not event.repeat { game.guess() }}
       />
       <button on.click={game.nudge(1)}><Icon name={icons.rabbit}/>"Faster"</button>
     </div>
