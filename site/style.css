@@ -204,7 +204,7 @@ button.primary:hover { background: #f2cd83 }
 
 .report { display: grid; gap: 0.35rem; outline: none }
 .report h2 { font-size: 1.5rem; font-style: italic }
-.report p + p { color: var(--faded) }
+.report p + p, .best { color: var(--faded) }
 
 .stars { margin-inline-start: 0.6rem; color: #4a3b2a; font-style: normal; white-space: nowrap }
 .stars .earned { color: var(--gold) }

@@ -1,4 +1,5 @@
 import icons { Icon }
+import widgets/toasts
 import ./rules/show
 import ./ui/desk { Desk }
 import ./ui/game
@@ -21,6 +22,7 @@ view Page() {
       <Desk/>
     </main>
     if keys.shows_help { <keys.Help/> }
+    <toasts.ToastList/>
   </div>
 }
 

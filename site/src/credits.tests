@@ -27,8 +27,26 @@ test "the credits state the gravity that the guesses point to, and list each ree
   expect (truths[11], answers[11]) == ("1:25 model, slowed 5×", "Full size")
   tab.click("Close")
 
+  tab.click("Challenge a friend")
+  challenge = tab.copied() else panic("nothing was copied")
+  expect challenge.contains("12.4 m/s² of gravity. ★ 19/30.") and challenge.ends_with("/?show=7")
+  expect tab.is_visible("Your best is 19.") and tab.stored(:local, "most-stars") == "19"
+
   wait(1s)
   choose(tab, "Another show")
   expect tab.is_visible("Reel 1 of 12") and tab.texts(css(".total")) == ["★ 0"]
   expect tab.address() == "/"
+}
+
+test "someone who never pedals earns nothing for it, and keeps an earlier best" {
+  set_time_limit(120s)
+  tab = open_show(7)
+  tab.store(:local, "most-stars", "21")
+  play_first_act(tab, [0, 0, 0, 0, 0, 0])
+  play_second_act(tab, ["A model", "A model", "A model", "A model", "A model", "A model"])
+  expect tab.texts(css(".credits h2")) == ["9.8 m/s²"]
+  expect tab.is_visible("That's nearest to Earth, but you never settled.")
+  expect tab.texts(css(".credits dd")) == ["9.8 m/s²", "4.1 to 23.3 m/s²", "0 of 3"]
+  expect tab.is_visible("6 stars out of 30") and tab.is_visible("Your best is 21.")
+  expect tab.stored(:local, "most-stars") == "21"
 }

@@ -1,7 +1,10 @@
 // The closing credits, and the record of each reel.
+import browser
 import fields
+import icons { Icon }
 import extra/data_table
 import widgets/dialog
+import widgets/toasts
 import ../rules/gravity
 import ../rules/show { Show }
 import ./game
@@ -30,17 +33,30 @@ pub view Ending() {
   var shows_record = false
 
   <div class="report">
-    <h2>"{game.show.stars()} stars out of {show.most_stars}"</h2>
+    <h2>"{game.show.stars().with_noun("star", "stars")} out of {show.most_stars}"</h2>
     <p>
       "A model 25 times smaller falls 5 times sooner. Slow its film 5 times, and only the water "
       "knows."
     </p>
     <div class="row">
-      <button on.click={@shows_record = true}>"Reel by reel"</button>
+      <button on.click={@shows_record = true}><Icon name={icons.film}/>"Reel by reel"</button>
+      <button on.click={await copy_challenge()}>
+        <Icon name={icons.ticket}/>"Challenge a friend"
+      </button>
+      <span class="best">"Your best is {max(game.best_stars, game.show.stars())}."</span>
     </div>
   </div>
   <button class="primary big" autofocus on.click={game.start_again()}>"Another show"</button>
   if @shows_record { <Record on.close={@shows_record = false}/> }
+}
+
+fn copy_challenge() {
+  link = "{window.location.origin}{window.location.pathname}?show={game.show_number}"
+  if await Clipboard.write("{words.boast(game.show)} Try the same reels: {link}") {
+    toasts.show("Copied your result, with a link to the same reels.", kind: :success)
+  } else {
+    toasts.show("This browser wouldn't copy it. The link is {link}", kind: :error, duration: 0s)
+  }
 }
 
 data Row { number: Int, film: Text, truth: Text, answer: Text, stars: Int }

@@ -1,5 +1,6 @@
 // The page's state, and the clock that drives it.
 import router
+import storage
 import ../cinema { Cinema }
 import ../rules/marks { Verdict }
 import ../rules/pace { Pace }
@@ -11,6 +12,9 @@ const show_numbers = 1_000_000
 pub var show_number = router.query("show")?.to_int() else Random.below(show_numbers)
 pub var cinema = Cinema(@show_number)
 var strokes = Strokes()
+
+live record = storage.slot("most-stars", 0)
+pub live best_stars = @record.value
 
 // The cinema changes in every frame, so views read these parts of it, which seldom do.
 pub live show = @cinema.show
@@ -39,7 +43,13 @@ pub fn guess() { @cinema.guess() }
 
 pub fn call(verdict: Verdict) { @cinema.call(verdict) }
 
-pub fn go_on() { @cinema.go_on() }
+pub fn go_on() {
+  @cinema.go_on()
+  if @show.stage == :credits {
+    stars = @show.stars()
+    @record.change(best => best = max(best, stars))
+  }
+}
 
 pub fn start_again() {
   if not @cinema.is_settled() { return }

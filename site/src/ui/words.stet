@@ -5,6 +5,7 @@ import ../rules/gravity
 import ../rules/marks { Call, Guess }
 import ../rules/pace { Pace }
 import ../rules/reels { Build }
+import ../rules/show { Show }
 
 pub fn cadence(at: Pace) -> Text { "{pace.cadence(at).to_fixed(0)} rpm" }
 
@@ -101,4 +102,10 @@ pub fn gravity_range(guesses: [Guess]) -> Text {
 pub fn times_fooled(calls: [Call]) -> Text {
   models = calls.filter(call => call.reel.build != :full_size)
   "{models.count(call => not call.is_right())} of {models.size}"
+}
+
+pub fn boast(finished: Show) -> Text {
+  believed = acceleration(gravity.believed(finished.guesses))
+  "Pedal the Projector says that I believe in {believed} of gravity. "
+    + "★ {finished.stars()}/{show.most_stars}."
 }
