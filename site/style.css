@@ -32,8 +32,15 @@ h1 { color: var(--gold); font-size: 1rem; letter-spacing: 0.12em; text-transform
 
 .tools { display: flex; gap: 0.25rem }
 
-.progress { display: flex; align-items: center; gap: 0.75rem; white-space: nowrap }
-.progress p { min-width: 6rem; color: var(--faded); font-size: 0.9rem; text-align: end }
+.progress { display: flex; align-items: center; gap: 0.75rem }
+.progress p {
+  min-width: 6rem;
+  color: var(--faded);
+  font-size: 0.9rem;
+  text-align: end;
+  white-space: nowrap;
+}
+
 .progress .total { min-width: 2.5rem; color: var(--gold); text-align: start }
 
 .progress ol {
@@ -97,7 +104,7 @@ h1 { color: var(--gold); font-size: 1rem; letter-spacing: 0.12em; text-transform
   box-shadow: 0 0 0 4px #050303, 0 0 3.5rem #f3e7cd26;
 }
 
-.screen canvas { display: block; width: 100%; height: 100%; border-radius: inherit }
+.screen canvas { position: absolute; width: 100%; height: 100%; border-radius: inherit }
 
 .screen::after {
   content: "";
@@ -139,12 +146,12 @@ figcaption strong { color: var(--cream) }
 
 .intertitle > * { margin: 1.7cqw 10cqw }
 .intertitle h2 { font-size: 11cqw; font-style: italic; line-height: 1.05 }
-.intertitle p { font-size: 3.9cqw; line-height: 1.35 }
+.intertitle p { font-size: 3.6cqw; line-height: 1.35 }
 
 .intertitle .billing {
   color: var(--gold);
-  font-size: 2.7cqw;
-  letter-spacing: 0.14em;
+  font-size: 2.5cqw;
+  letter-spacing: 0.12em;
   text-transform: uppercase;
 }
 
@@ -192,9 +199,9 @@ button.big { min-height: 3.25rem; font-size: 1.1rem; font-weight: bold }
 button.primary { background: var(--gold); color: var(--dark) }
 button.primary:hover { background: #f2cd83 }
 
-.rider { width: 100% }
+.rider { width: 100%; aspect-ratio: 8 / 5 }
 
-.pedals { display: grid; gap: 0.5rem; text-align: center }
+.pedals { display: grid; grid-template-columns: minmax(0, 1fr); gap: 0.5rem; text-align: center }
 .throttle { display: flex; align-items: center; gap: 0.75rem }
 .throttle input { flex: 1; min-width: 0; accent-color: var(--gold) }
 .rhythm { display: flex; align-items: center; justify-content: center; gap: 0.75rem }
@@ -216,3 +223,65 @@ dialog.record { width: min(56rem, 100% - 1.5rem); max-width: none }
 dialog.help { width: min(38rem, 100% - 1.5rem); max-width: none }
 dialog.help p { margin-block: 0.75rem }
 dialog.help strong { color: var(--gold) }
+
+/* Smaller windows */
+
+@media (max-width: 60rem) {
+  .house > header { flex-wrap: wrap }
+  .progress { order: 1; justify-content: center; width: 100% }
+  .desk { grid-template-columns: 8rem minmax(0, 1fr) 10rem; column-gap: 1rem }
+}
+
+/* On an upright phone or tablet, the screens are stacked, and so is the desk. */
+@media (max-width: 60rem) and (orientation: portrait) {
+  .house > main { grid-template-rows: 1fr auto }
+
+  .stage {
+    container-type: normal;
+    flex-direction: column;
+    gap: 0.5rem;
+    padding-block: 0.5rem 1.5rem;
+  }
+
+  .stage > *, .stage > :only-child { width: min(94vw, 80svh) }
+  .stage > :not(:only-child) { width: min(94vw, max(17rem, (100svh - 24rem) * 2 / 3)) }
+  .stage > article.intertitle { width: min(94vw, 30rem); aspect-ratio: auto; margin: 0 }
+  .intertitle { padding-block: 1.4rem }
+  .stage::after { height: 2.25rem }
+
+  .desk { grid-template-columns: 7rem minmax(0, 1fr); padding: 0.5rem 0.75rem 0.75rem }
+  .pedals, .report { order: -1; grid-column: 1 / -1; text-align: center }
+  .report .row { justify-content: center }
+  .verdicts { grid-template-columns: 1fr 1fr }
+}
+
+@media (max-width: 34rem) {
+  :root { --font-size: 15px }
+  .house > header { padding-inline: 0.75rem }
+  .tools span { position: absolute; width: 1px; overflow: hidden; clip-path: inset(50%) }
+  .progress { gap: 0.5rem }
+  .progress p { flex: none; min-width: 0 }
+  .progress ol { flex: 0 1 19rem; min-width: 0; gap: 2px }
+  .progress li { flex: 1; width: auto }
+  figcaption { height: 1.6rem; font-size: 0.85rem }
+  .intertitle h2 { font-size: 8.5cqw }
+  .intertitle p { font-size: 4cqw }
+  .intertitle .billing { font-size: 3cqw; letter-spacing: 0.04em }
+  .credits dl { font-size: 3.8cqw }
+}
+
+/* On a phone that's held sideways, the desk goes beside the stage. */
+@media (max-height: 30rem) and (orientation: landscape) {
+  :root { --font-size: 14px }
+  .house > header { flex-wrap: nowrap }
+  .progress { order: 0; width: auto }
+  .tools span { position: absolute; width: 1px; overflow: hidden; clip-path: inset(50%) }
+  .rider { display: none }
+  .house > main { grid-template: minmax(14rem, 1fr) / minmax(0, 1fr) 19rem }
+  .desk { grid-template-columns: minmax(0, 1fr); align-content: center; padding-inline: 0.75rem }
+  .stage { gap: 0.75rem }
+  figcaption { height: 1.5rem; font-size: 0.8rem }
+  .stage > .intertitle { aspect-ratio: 1; margin-top: 0 }
+  .intertitle p, .credits dl { font-size: 4.8cqw }
+  .intertitle .billing { font-size: 3.6cqw }
+}

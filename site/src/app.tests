@@ -72,3 +72,14 @@ test "a trick reel has no pedals, and is unmasked once it's called" {
   expect tab.is_visible("It needed slowing 4×, so everything fell 100% too fast.")
   expect tab.texts(css(".progress li")) == ["0", "0", "0", "0", "0", "0", "2", "0", "0", "", "", ""]
 }
+
+test "the picture and the controls fit on a phone, either way up" {
+  tab = open_show(7)
+  choose(tab, "Start the show")
+  for (width, height) in [(360, 700), (800, 370)] {
+    tab.resize(width, height)
+    (screen, desk) = (tab.bounding_box(css(".screen")), tab.bounding_box(css(".desk")))
+    expect not tab.overflows_horizontally(css("html")) and not screen.overlaps(desk)
+    expect screen.width > 300.0 and desk.y + desk.height <= F64(height) + 1.0
+  }
+}

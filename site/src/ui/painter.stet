@@ -7,16 +7,29 @@ import ../film/point { Point }
 // Browsers won't set very small type, so words are set at this size and then scaled.
 const font_pixels = 50.0
 
+// A wider canvas would cost frames, and smooth motion matters more here than detail.
+const most_pixels = 1600
+
 pub data Painter { pen: CanvasRenderingContext2D, tint: Tint, is_mirrored: Bool = false }
 
 // Clears the canvas, and puts the origin in its middle, with y up and the height as the unit.
 pub fn Painter.begin(self) {
+  fit_to_display(@pen.canvas)
   (width, height) = (F64(@pen.canvas.width), F64(@pen.canvas.height))
   @pen.reset_transform()
   @pen.clear_rect(0, 0, width, height)
   @pen.set_transform(height, 0, 0, -height, width / 2.0, height / 2.0)
   @pen.line_cap = :round
   @pen.line_join = :round
+}
+
+// A canvas with one pixel for each of the display's keeps thin ropes and fine spray crisp.
+fn fit_to_display(canvas: HTMLCanvasElement) {
+  density = window.device_pixel_ratio
+  width = (F64(canvas.client_width) * density).round().to_int_clamped(1, most_pixels)
+  height = max(width * canvas.client_height / max(canvas.client_width, 1), 1)
+  if canvas.width != width { canvas.width = width }
+  if canvas.height != height { canvas.height = height }
 }
 
 pub fn Painter.paint(self, sketch: Sketch) {

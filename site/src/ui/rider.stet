@@ -9,8 +9,6 @@ import ./painter { Painter }
 pub view Rider() {
   <canvas
     class="rider"
-    width="640"
-    height="400"
     role="img"
     aria-label="A rider pedaling the projector"
     on.mount={await ride(element)}

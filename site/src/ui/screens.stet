@@ -76,13 +76,7 @@ view IntermissionCard() {
 view Screen(feed: Feed, title: Str, children: view()) {
   <figure>
     <div class="screen">
-      <canvas
-        width="1200"
-        height="900"
-        role="img"
-        aria-label={title}
-        on.mount={await project(element, feed)}
-      ></canvas>
+      <canvas role="img" aria-label={title} on.mount={await project(element, feed)}></canvas>
     </div>
     <figcaption><strong>{title}</strong><span>children()</span></figcaption>
   </figure>
