@@ -4,6 +4,7 @@ import ./rules/show
 import ./ui/desk { Desk }
 import ./ui/game
 import ./ui/keys
+import ./ui/pianist { MusicButton }
 import ./ui/screens { Stage }
 
 view Page() {
@@ -12,6 +13,7 @@ view Page() {
       <h1>"Pedal the Projector"</h1>
       <Progress/>
       <div class="tools">
+        <MusicButton/>
         <button class="ghost small" on.click={keys.show_help()}>
           <Icon name={icons.circle_question_mark}/><span>"How to play"</span>
         </button>

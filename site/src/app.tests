@@ -83,3 +83,14 @@ test "the picture and the controls fit on a phone, either way up" {
     expect screen.width > 300.0 and desk.y + desk.height <= F64(height) + 1.0
   }
 }
+
+test "the pianist is silent until asked, and plays through the tune without a fault" {
+  tab = open_show(7)
+  expect tab.attribute("Pianist", "aria-pressed") == "false"
+  tab.click("Pianist")
+  tab.type("Pace", "30")
+  wait(8s)
+  expect tab.attribute("Pianist", "aria-pressed") == "true"
+  tab.click("Pianist")
+  expect tab.attribute("Pianist", "aria-pressed") == "false"
+}
