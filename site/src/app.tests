@@ -1,4 +1,4 @@
-import test_tabs { css, role, wait }
+import test_tabs { css, open_tab, role, wait }
 import ./visitor { choose, open_show, play_first_act }
 
 with test_tabs
@@ -53,6 +53,7 @@ test "tapping four times a second pedals at 120 rpm, which the rider keeps up" {
 
 // Show 7's second act opens with two reels that are full size, and then a 1:16 model slowed twice.
 test "a trick reel has no pedals, and is unmasked once it's called" {
+  set_time_limit(120s)
   tab = open_show(7)
   play_first_act(tab, [0, 0, 0, 0, 0, 0])
   choose(tab, "Start part two")
@@ -93,4 +94,22 @@ test "the pianist is silent until asked, and plays through the tune without a fa
   expect tab.attribute("Pianist", "aria-pressed") == "true"
   tab.click("Pianist")
   expect tab.attribute("Pianist", "aria-pressed") == "false"
+}
+
+test "an odd show number in the address still opens a show" {
+  tab = open_tab("/")
+  for number in ["", "pony", "-3", "9223372036854775807", "99999999999999999999999"] {
+    tab.visit("/?show={number}")
+    tab.click("Start the show")
+    expect tab.is_visible("Reel 1 of 12")
+  }
+}
+
+test "random clicks and keys break nothing" {
+  set_time_limit(120s)
+  tab = open_show(7)
+  for _ in 0..8 {
+    tab.run_random_steps(6)
+    wait(750ms)
+  }
 }

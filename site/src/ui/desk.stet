@@ -12,7 +12,7 @@ pub view Desk() {
     <Rider/>
     match game.show.stage {
       :title => {
-        <Pedals>"Try the pedals. This one isn't scored."</Pedals>
+        <Pedals>"Try the pedals. This film is true at 60 rpm, but the reels won't be."</Pedals>
         <Onward>"Start the show"</Onward>
       }
       :pedaling(_) => {
