@@ -9,6 +9,9 @@ test "the practice film can be pedaled, and the first reel starts over at 60 rpm
   expect tab.texts(css(".cadence")) == ["120 rpm"]
   tab.click("Slower")
   expect tab.texts(css(".cadence")) == ["117 rpm"] and tab.value("Pace") == "23"
+  tab.click("Faster")
+  tab.click("Faster")
+  expect tab.texts(css(".cadence")) == ["124 rpm"]
   choose(tab, "Start the show")
   expect tab.is_visible("Reel 1 of 12")
   expect tab.texts(css(".cadence")) == ["60 rpm"] and tab.value("Pace") == "0"

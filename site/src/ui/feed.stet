@@ -1,35 +1,43 @@
-// What a screen can show, and how that looks at this moment.
+// What each screen shows at this moment.
 import ../art/backlot
 import ../art/parade { parade }
 import ../art/picture
 import ../art/sketch { Sketch, Tint }
 import ../art/wear
 import ../cinema { Cinema }
-import ../film/film { Film }
+import ../rules/gravity
 import ../rules/reels { Build }
 
-pub type Feed = pedaled | true_speed | backlot(Build) | parade(believed: F64)
+// The first screen has the film that's pedaled, and the second whatever explains it.
+pub type Feed = first | second
 
-pub fn Feed.tint(self, now: Cinema) -> Tint {
-  if self is :parade(_) { :amber } else { now.projector.film.scene.tint }
+pub fn tint(now: Cinema) -> Tint {
+  if now.show.stage == :credits { :amber } else { now.projector.film.scene.tint }
 }
 
 pub fn Feed.sketch(self, now: Cinema) -> Sketch {
-  (film, seconds) = (now.projector.film, now.seconds_in_stage)
+  // The intermission has no second projector.
+  playhead = if self == :second and now.alongside is some(other) {
+    other.playhead
+  } else {
+    now.projector.playhead
+  }
 
-  // The intermission shows a backlot with no second projector.
-  second_playhead = now.alongside?.playhead else now.projector.playhead
-  match self {
-    :pedaled => old_print(film, now.projector.playhead, seconds)
-    :true_speed => old_print(film, second_playhead, seconds)
-    :backlot(build) => backlot.behind_the_scenes(film, second_playhead, build, seconds)
-    :parade(believed) => parade(believed, seconds)
+  match (self, now.show.stage) {
+    (:second, :intermission) => on_the_set(now, playhead, cinema.sample_build)
+    (:second, :unmasking(call)) => on_the_set(now, playhead, call.reel.build)
+    (:second, :credits) => parade(gravity.believed(now.show.guesses), now.seconds_in_stage)
+    else => old_print(now, playhead)
   }
 }
 
-fn old_print(film: Film, playhead: F64, seconds: F64) -> Sketch {
-  var it = picture.still(film, playhead)
-  wear.add_dust(edit it, seconds)
+fn on_the_set(now: Cinema, playhead: F64, build: Build) -> Sketch {
+  backlot.behind_the_scenes(now.projector.film, playhead, build, now.seconds_in_stage)
+}
+
+fn old_print(now: Cinema, playhead: F64) -> Sketch {
+  var it = picture.still(now.projector.film, playhead)
+  wear.add_dust(edit it, now.seconds_in_stage)
   wear.add_iris(edit it, playhead)
   it
 }

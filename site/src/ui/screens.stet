@@ -1,9 +1,8 @@
 // The stage, and whatever is projected on it.
 import browser
 import ../cinema
-import ../rules/gravity
 import ./credits { CreditsCard }
-import ./feed { Feed }
+import ./feed { Feed, tint }
 import ./game
 import ./painter { Painter }
 import ./words
@@ -15,35 +14,31 @@ pub view Stage() {
     match game.show.stage {
       :title => {
         <TitleCard/>
-        <Screen feed={:pedaled} title="Practice film">{@size}</Screen>
+        <Screen feed={:first} title="Practice film">{@size}</Screen>
       }
-      :pedaling(reel) => <Screen feed={:pedaled} title={reel.setting.title}>{@size}</Screen>
+      :pedaling(reel) => <Screen feed={:first} title={reel.setting.title}>{@size}</Screen>
       :comparing(guess) => {
-        <Screen feed={:pedaled} title="Your speed">{words.cadence(guess.pace)}</Screen>
-        <Screen feed={:true_speed} title="True speed">{words.cadence(guess.reel.true_pace)}</Screen>
+        <Screen feed={:first} title="Your speed">{words.cadence(guess.pace)}</Screen>
+        <Screen feed={:second} title="True speed">{words.cadence(guess.reel.true_pace)}</Screen>
       }
       :intermission => {
         <IntermissionCard/>
-        <Screen feed={:backlot(cinema.sample_build)} title="In the studio">
+        <Screen feed={:second} title="In the studio">
           {words.build_name(cinema.sample_build)}
         </Screen>
       }
       :judging(reel) => {
-        <Screen feed={:pedaled} title={reel.setting.title}>
+        <Screen feed={:first} title={reel.setting.title}>
           {words.billed_size(game.blocking.yardstick)}
         </Screen>
       }
-      :unmasking(call) => {
-        <Screen feed={:pedaled} title="On the screen">"as you saw it"</Screen>
-        <Screen feed={:backlot(call.reel.build)} title="On the set">
-          "as fast as it happened"
-        </Screen>
+      :unmasking(_) => {
+        <Screen feed={:first} title="On the screen">"as you saw it"</Screen>
+        <Screen feed={:second} title="On the set">"as fast as it happened"</Screen>
       }
       :credits => {
         <CreditsCard/>
-        <Screen feed={:parade(gravity.believed(game.show.guesses))} title="Your world">
-          "among the others, in m/s²"
-        </Screen>
+        <Screen feed={:second} title="Your world">"among the others, in m/s²"</Screen>
       }
     }
   </section>
@@ -85,7 +80,7 @@ view Screen(feed: Feed, title: Str, children: view()) {
 fn project(canvas: HTMLCanvasElement, feed: Feed) {
   pen = canvas.get_context("2d") else return
   loop {
-    painter = Painter { pen, tint: feed.tint(game.cinema) }
+    painter = Painter { pen, tint: tint(game.cinema) }
     painter.begin()
     painter.paint(feed.sketch(game.cinema))
     _ = await Window.next_frame()
