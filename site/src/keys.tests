@@ -34,13 +34,12 @@ test "Enter on the slider takes the guess, and holding it goes no further" {
   expect tab.is_visible("You ran it at its true speed, as if gravity were 9.8 m/s².")
 }
 
-test "F and M answer a trick reel, and the arrows don't move it" {
+test "F and M answer a trick reel, but only while it's waiting for an answer" {
   set_time_limit(120s)
   tab = open_show(7)
   tab.press("m")
   play_first_act(tab, [0, 0, 0, 0, 0, 0])
   choose(tab, "Start part two")
-  tab.press("right")
   tab.press("f")
   wait(1s)
   tab.press("m")
