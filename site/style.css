@@ -226,7 +226,7 @@ dialog.help strong { color: var(--gold) }
 
 /* Smaller windows */
 
-@media (max-width: 60rem) {
+@media (max-width: 68rem) {
   .house > header { flex-wrap: wrap }
   .progress { order: 1; justify-content: center; width: 100% }
   .desk { grid-template-columns: 8rem minmax(0, 1fr) 10rem; column-gap: 1rem }
