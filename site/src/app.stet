@@ -1,11 +1,26 @@
 import icons { Icon }
 import widgets/toasts
+import ./cinema { Cinema }
+import ./film/film
+import ./film/splash
+import ./film/stunts { Fall, Swing }
 import ./rules/show
+import ./sets/studio
 import ./ui/desk { Desk }
 import ./ui/game
 import ./ui/keys
 import ./ui/pianist { MusicButton }
 import ./ui/screens { Stage }
+
+// Each scene is computed once. Motion is worked out only while a film is shot, and a film is shot
+// only as a show opens or moves on. package.stet keeps those two steps from the code that draws.
+claim never uses Fall.pose_at except [film.shoot]
+claim never uses Swing.poses except [film.shoot]
+claim never uses splash.drops except [film.shoot]
+claim never uses splash.foam except [film.shoot]
+claim never uses film.shoot except [studio.make_film]
+claim never uses studio.make_film except [Cinema.new, Cinema.go_on]
+claim never uses Cinema.go_on except [game.go_on]
 
 view Page() {
   <div class="house dark" on.keydown={keys.press(event)}>

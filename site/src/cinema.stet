@@ -26,6 +26,8 @@ pub type Cinema {
 
 // The title plays a practice film, which isn't scored and opens at its natural speed.
 pub fn Cinema.new(seed: Int) -> Cinema {
+  claim film.shoot.calls.size <= 1
+
   practice = Projector(Frozen.of(studio.make_film(:alley, seed)), 1.0)
   Cinema { show: Show(seed), projector: practice, alongside: none, seconds_in_stage: settling_time }
 }
@@ -63,6 +65,7 @@ pub fn Cinema.run(edit self, seconds: F64) {
 pub fn Cinema.go_on(edit self) {
   claim if old @show.stage is :pedaling(_) | :judging(_) { identical(self, old self) }
   claim film.shoot.calls.size <= 1
+  claim if @show.stage == old @show.stage { film.shoot never called }
 
   if not @is_settled() or @show.stage is :pedaling(_) | :judging(_) | :credits { return }
   @show.go_on()

@@ -2,6 +2,7 @@
 import router
 import storage
 import ../cinema { Cinema }
+import ../film/film
 import ../rules/marks { Verdict }
 import ../rules/pace { Pace }
 import ../rules/strokes { Strokes }
@@ -23,6 +24,8 @@ pub live blocking = @cinema.projector.film.scene.blocking
 
 // Films loop, so even a long gap between frames needs no special care.
 task run_projectors {
+  claim film.shoot never called
+
   var last_frame = await Window.next_frame()
   loop {
     now = await Window.next_frame()
