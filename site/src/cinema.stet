@@ -23,6 +23,26 @@ pub type Cinema {
   // There's a second screen just when an answer has been given, and it shows the very same film.
   claim (@alongside is not none) == (@show.stage is :comparing(_) | :unmasking(_))
   claim if @alongside is some(other) { identical(other.film, @projector.film) }
+  // A reel plays its own film, at the speed that the playbill gives, for as long as it's on.
+  claim match @show.stage {
+    :pedaling(reel) => plays_speed_reel(@projector, reel)
+    :comparing(guess) => plays_speed_reel(@projector, guess.reel) and @projector.pace == guess.pace
+    :judging(reel) => plays_trick_reel(@projector, reel)
+    :unmasking(call) => plays_trick_reel(@projector, call.reel)
+    :title | :intermission | :credits => true
+  }
+
+spec fn plays_speed_reel(projector: Projector, reel: SpeedReel) -> Bool {
+  identical(projector.film, Frozen.of(studio.make_film(reel.setting, reel.seed)))
+    and identical(projector.gearing, pace.speedup(F64(-reel.true_pace)))
+}
+
+spec fn plays_trick_reel(projector: Projector, reel: TrickReel) -> Bool {
+  made = studio.make_film(reel.setting, reel.seed, build: reel.build)
+  identical(projector.film, Frozen.of(made))
+    and identical(projector.gearing, reel.build.screen_speed())
+    and projector.pace == pace.opening
+}
 
 // The title plays a practice film, which isn't scored and opens at its natural speed.
 pub fn Cinema.new(seed: Int) -> Cinema {
@@ -38,7 +58,8 @@ pub fn Cinema.is_settled(self) -> Bool { @seconds_in_stage >= settling_time }
 
 pub fn Cinema.pedal(edit self, new_pace: Pace) {
   // Pedaling changes the pace, and not the film, the place in it or the answers.
-  claim @projector.pace == if old @can_pedal() { new_pace } else { old @projector.pace }
+  spec is_free = old @show.stage is :title | :pedaling(_)
+  claim @projector.pace == if is_free { new_pace } else { old @projector.pace }
   claim identical(@projector.film, old @projector.film)
   claim identical(@projector.gearing, old @projector.gearing)
   claim identical(@projector.playhead, old @projector.playhead)
@@ -66,6 +87,13 @@ pub fn Cinema.go_on(edit self) {
   claim if old @show.stage is :pedaling(_) | :judging(_) { identical(self, old self) }
   claim film.shoot.calls.size <= 1
   claim if @show.stage == old @show.stage { film.shoot never called }
+  claim @show.playbill == old @show.playbill
+  claim @show.guesses == old @show.guesses and @show.calls == old @show.calls
+
+  // Every reel opens with the pedals in the same place, whatever its answer is.
+  claim if old @show.stage is not :pedaling(_) and @show.stage is :pedaling(_) {
+    @projector.pace == pace.opening and @projector.playhead == 0.0
+  }
 
   if not @is_settled() or @show.stage is :pedaling(_) | :judging(_) | :credits { return }
   @show.go_on()
@@ -101,6 +129,8 @@ pub fn Cinema.guess(edit self) {
       and @alongside is some(other)
       and other.gearing == 1.0
       and other.pace == pace.opening
+  } else {
+    identical(self, old self)
   }
 
   if not @is_settled() or @show.stage is not :pedaling(_) { return }
@@ -113,6 +143,14 @@ pub fn Cinema.guess(edit self) {
 // Takes a verdict, and starts the film alongside at the speed that it happened on the set.
 pub fn Cinema.call(edit self, verdict: Verdict) {
   claim identical(@projector.film, old @projector.film)
+  claim if old @is_settled() and old @show.stage is :judging(reel) {
+    @show.stage == :unmasking(marks.Call { reel, verdict })
+      and @alongside is some(other)
+      and other.gearing == F64(reel.build.haste())
+      and other.pace == pace.opening
+  } else {
+    identical(self, old self)
+  }
 
   :judging(reel) = @show.stage else return
   if not @is_settled() { return }

@@ -19,7 +19,13 @@ pub type Tempo = too_slow | natural | too_fast
 // The film looks natural when it's pedaled at `true_pace`.
 pub data SpeedReel { setting: Setting, seed: Int, true_pace: Pace }
 
-pub fn SpeedReel.opening_tempo(self) -> Tempo { tempo_of(pace.opening - @true_pace) }
+pub fn SpeedReel.opening_tempo(self) -> Tempo {
+  // A reel that starts too fast is one that has to be pedaled slower.
+  claim (result == :too_fast) == (@true_pace < pace.opening)
+  claim (result == :too_slow) == (@true_pace > pace.opening)
+
+  tempo_of(pace.opening - @true_pace)
+}
 
 // A model that's `haste` × `haste` times smaller than life gets through each fall and swing `haste`
 // times sooner. The studio hides that by slowing the film `slowdown` times.
@@ -42,7 +48,12 @@ pub fn Build.slowdown(self) -> Int {
 // How many times faster than life things move on the screen.
 pub fn Build.screen_speed(self) -> F64 { F64(@haste()) / F64(@slowdown()) }
 
-pub fn Build.tempo(self) -> Tempo { tempo_of(@haste() - @slowdown()) }
+pub fn Build.tempo(self) -> Tempo {
+  claim (result == :too_fast) == (@screen_speed() > 1.0)
+  claim (result == :too_slow) == (@screen_speed() < 1.0)
+
+  tempo_of(@haste() - @slowdown())
+}
 
 pub data TrickReel { setting: Setting, seed: Int, build: Build }
 

@@ -45,7 +45,8 @@ pub fn Show.new(seed: Int) -> Show {
 
 // Moves to the next stage, unless this one is waiting for an answer.
 pub fn Show.go_on(edit self) {
-  claim @guesses == old @guesses and @calls == old @calls
+  claim @playbill == old @playbill and @guesses == old @guesses and @calls == old @calls
+  claim (@stage == old @stage) == (old @stage is :pedaling(_) | :judging(_) | :credits)
 
   match @stage {
     :title | :comparing(_) => {
