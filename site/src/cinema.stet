@@ -78,7 +78,11 @@ pub fn Cinema.run(edit self, seconds: F64) {
   _ = @projector.run(seconds)
   if edit @alongside is some(other) {
     // Two speeds are easiest to compare when both films keep starting together.
-    if other.run(seconds) and @show.stage is :comparing(_) { @projector.rewind() }
+    if other.run(seconds) and @show.stage is :comparing(_) {
+      // The true speed is already this many seconds past its start.
+      @projector.rewind()
+      _ = @projector.run(other.playhead)
+    }
   }
 }
 

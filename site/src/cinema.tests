@@ -1,4 +1,5 @@
 import ./rules/gravity
+import ./rules/playbill { Playbill }
 
 fn go_on(edit cinema: Cinema) {
   cinema.run(1.0)
@@ -101,4 +102,110 @@ test "a second press within half a second does nothing" {
   cinema.guess()
   cinema.go_on()
   expect cinema.show.stage is :comparing(_)
+}
+
+// A tab that's hidden draws no frames, so the next one may come after a long gap.
+test "the two screens start together again after a gap between frames" {
+  var cinema = Cinema(2)
+  go_on(edit cinema)
+  guess(edit cinema, speed_reel(cinema).true_pace)
+  cinema.run(21.0)
+  expect alongside(cinema).playhead == 5.0 and cinema.projector.playhead.is_near(5.0, 1e-9)
+}
+
+// The game as README.md tells it, with no projectors. Stage 0 is the title, 1 to 12 are the speed
+// reels' questions and answers, 13 is the intermission, 14 to 25 are the trick reels', and 26 is
+// the credits.
+data PlainGame {
+  playbill: Playbill,
+  stage: Int = 0,
+  pace: Int = 0,
+  seconds: F64 = 0.5,
+  film_seconds: F64 = 0.0,
+  stars: Int = 0,
+}
+
+type Step = wait(eighths: u8) | pedal(Pace) | guess | call(Verdict) | go_on
+
+fn PlainGame.speed_reel(self) -> SpeedReel? {
+  if 1 <= @stage <= 12 { @playbill.first_act.reels[(@stage - 1) / 2] } else { none }
+}
+
+fn PlainGame.trick_reel(self) -> TrickReel? {
+  if 14 <= @stage <= 25 { @playbill.second_act.reels[(@stage - 14) / 2] } else { none }
+}
+
+fn PlainGame.wants_guess(self) -> Bool { @speed_reel() is not none and @stage % 2 == 1 }
+
+fn PlainGame.wants_call(self) -> Bool { @trick_reel() is not none and @stage % 2 == 0 }
+
+fn PlainGame.speed(self) -> F64 {
+  if @trick_reel()?.build is some(:model(model)) { return F64(model.haste) / F64(model.slowdown) }
+  (F64(@pace - (@speed_reel()?.true_pace else 0)) / 24.0).exp2()
+}
+
+fn PlainGame.advance(edit self, stars: Int) {
+  self = PlainGame { ..self, stage: @stage + 1, seconds: 0.0, film_seconds: 0.0 }
+  @stars += stars
+}
+
+fn PlainGame.follow(edit self, step: Step) {
+  match step {
+    :wait(eighths) => {
+      @seconds += F64(eighths) / 8.0
+      @film_seconds += F64(eighths) / 8.0 * @speed()
+
+      // Beside the true speed, a guess starts over whenever that does.
+      if @speed_reel() is not none and not @wants_guess() {
+        @film_seconds = @seconds.floor_mod(8.0) * @speed()
+      }
+    }
+    :pedal(to) => if @stage == 0 or @wants_guess() { @pace = to }
+    _ if @seconds < 0.5 => return
+    :guess => if @wants_guess() {
+      @advance([1.07, 1.16, 1.27].count(limit => 1.0 / limit < @speed() < limit))
+    }
+    :call(verdict) => if @wants_call() {
+      is_right = (verdict == :full_size) == (@trick_reel()?.build == some(:full_size))
+      @advance(if is_right { 2 } else { 0 })
+    }
+    :go_on => if not @wants_guess() and not @wants_call() and @stage < 26 {
+      @advance(0)
+      @pace = 0
+    }
+  }
+}
+
+fn take_step(edit cinema: Cinema, edit plain: PlainGame, step: Step) {
+  plain.follow(step)
+  match step {
+    :wait(eighths) => cinema.run(F64(eighths) / 8.0)
+    :pedal(to) => cinema.pedal(to)
+    :guess => cinema.guess()
+    :call(verdict) => cinema.call(verdict)
+    :go_on => cinema.go_on()
+  }
+
+  expect cinema.show.stars() == plain.stars and cinema.projector.pace == plain.pace
+  expect (cinema.show.stage is :pedaling(_)) == plain.wants_guess()
+  expect (cinema.show.stage is :judging(_)) == plain.wants_call()
+  expect (cinema.show.stage == :credits) == (plain.stage == 26)
+  if plain.stage < 26 {
+    // The film is a loop, so a playhead that's just short of its end is next to one at its start.
+    lead = (cinema.projector.playhead - plain.film_seconds + 4.0).floor_mod(8.0) - 4.0
+    expect lead.abs() < 1e-6 and cinema.projector.speed().is_near(plain.speed(), 1e-12)
+  }
+}
+
+type Steps = List<Step> where it.size <= 8
+
+// The same steps are tried over and over, so that they meet each kind of stage.
+test "a whole show agrees with a plain version of the game" (seed: Int, steps: Steps) {
+  set_time_limit(120s)
+  var cinema = Cinema(seed), plain = PlainGame { playbill: Playbill(seed) }
+  while plain.stage < 26 {
+    for step in steps + [:wait(4), :guess, :call(:model), :go_on] {
+      take_step(edit cinema, edit plain, step)
+    }
+  }
 }
