@@ -1,0 +1,35 @@
+// Steps that the tests of the picture share.
+import ./cinema { Cinema }
+import ./film/point { Point, point }
+
+// Each of a show's twelve reels as it opens, before it has been answered.
+pub fn openings(seed: Int) -> List<Cinema> {
+  var now = Cinema(seed), found = List<Cinema>()
+  while now.show.stage != :credits {
+    if now.show.stage is :pedaling(_) | :judging(_) { found.push(now) }
+    now.run(1.0)
+    match now.show.stage {
+      :pedaling(_) => now.guess()
+      :judging(_) => now.call(:model)
+      else => now.go_on()
+    }
+  }
+
+  expect found.size == 12
+  found
+}
+
+// The cinema once it has played this many of the film's own seconds.
+pub fn played(take opening: Cinema, film_seconds: F64) -> Cinema {
+  opening.run(film_seconds / opening.projector.speed())
+  opening
+}
+
+// How much of the picture's height a meter should take up.
+pub fn meter(now: Cinema) -> F64 { 1.0 / now.projector.film.scene.blocking.shot.height }
+
+// Where a place in the scene should be in the picture, whose ground is an eighth of the way up.
+pub fn in_picture(now: Cinema, at: Point) -> Point {
+  x = if now.projector.film.scene.is_mirrored { -at.x } else { at.x }
+  point(x, at.y) * meter(now) - point(0.0, 0.375)
+}
