@@ -51,6 +51,15 @@ fn add_take(edit it: Sketch, each: Take, shot: Shot, time: F64) {
 }
 
 fn add_fall(edit it: Sketch, fall: Fall, pose: Pose, shot: Shot) {
+  // All that the camera takes in survives the crop, down to where the prop lands.
+  claim it.shapes.last() is some(:cropped(low, high, _))
+    and if fall.radius > 0.0 and shot.shows(fall.to, fall.radius) {
+      low.x <= -shot.half_width()
+        and shot.half_width() <= high.x
+        and shot.top() <= high.y
+        and (low.y <= fall.surface() or low.y <= shot.bottom())
+    }
+
   var prop = Sketch {}
   prop.place(props.prop(fall.prop), pose.center, scale: fall.radius, turn: pose.turn)
   lowest = if fall.is_into_water { fall.surface() } else { shot.bottom() }

@@ -30,6 +30,8 @@ pub fn add_dust(edit it: Sketch, seconds: F64) {
 }
 
 pub fn add_iris(edit it: Sketch, playhead: F64) {
+  claim if 0.5 <= playhead <= 7.0 { identical(it, old it) }
+
   opening = min(playhead, film.length - playhead) / iris_time
   if opening >= 1.0 { return }
 

@@ -54,6 +54,11 @@ pub fn is_fair(shot: Shot, yardstick: Yardstick, lead: Stunt) -> Bool {
   2.0 <= shot.height <= 20.0 and is_measurable(shot, yardstick) and is_visible
 }
 
+// The lead's fall is in the part of the film that the iris leaves alone.
+pub proof fn falls_in_good_time(blocking: Blocking) {
+  claim if blocking.lead is :fall(fall) { 0.5 <= fall.start and fall.landing_time() <= 7.0 }
+}
+
 // It's at least a tenth as tall as the picture, and all of it shows.
 fn is_measurable(shot: Shot, yardstick: Yardstick) -> Bool {
   yardstick.height() >= 0.1 * shot.height

@@ -14,8 +14,12 @@ const frame_count = 481
 // Where one thing is in each frame, from `first_frame` until it's gone.
 pub data Track { radius: F64, first_frame: Int = 0, poses: List<Pose> }
 
+pub spec fn Track.is_whole(self) -> Bool { @first_frame == 0 and @poses.size == frame_count }
+
 // Between frames, the pose is blended, so that a slow film still moves smoothly.
 pub fn Track.pose_at(self, time: F64) -> Pose? {
+  claim if @is_whole() and 0.0 <= time <= length - 0.001 { result is not none }
+
   position = time * frames_per_second - F64(@first_frame)
   frame = try position.floor().to_int()
   (before, after) = (try @poses.get(frame), try @poses.get(frame + 1))
@@ -34,10 +38,15 @@ pub type Film {
   pub readonly spray: List<Track>,
   pub readonly foam: List<Track>,
 }
+  // The stunt that makes the scene fair is filmed, and every stunt is in every frame.
+  claim @takes.size > 0 and identical(@takes[0].stunt, @scene.blocking.lead)
+  claim every each in @takes { each.track.is_whole() }
 
 // `scale` is how many times smaller than life the set is. A model goes through just the same
 // motions as the real thing, only sooner, so the scale changes nothing here but the water.
 pub fn shoot(take scene: Scene, scale: Int, seed: Int) -> Film {
+  claim identical(result.scene, scene)
+
   var rng = random.new(seed), spray = List<Track>(), foam = List<Track>()
   for stunt in scene.stunts() {
     if stunt is :fall(fall) and fall.is_into_water {
