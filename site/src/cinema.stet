@@ -72,6 +72,7 @@ pub fn Cinema.pedal(edit self, new_pace: Pace) {
 pub fn Cinema.run(edit self, seconds: F64) {
   claim identical(@projector.film, old @projector.film) and identical(@show, old @show)
   claim @projector.pace == old @projector.pace
+  claim identical(@seconds_in_stage, old @seconds_in_stage + seconds)
   claim film.shoot never called
 
   @seconds_in_stage += seconds

@@ -24,3 +24,17 @@ test "a reel's place in the show doesn't give away its answer" {
     expect 160 < playbills.count(it => it.second_act.reels[at].build == :full_size) < 240
   }
 }
+
+test "a reel's setting doesn't give away its answer" {
+  playbills = List.filled_by(400, seed => Playbill(seed))
+  for setting in Setting.all {
+    speed_reels =
+      playbills.flat_map(it => it.first_act.reels.filter(reel => reel.setting == setting))
+    expect is_about_half(speed_reels.count(reel => reel.true_pace > 0), speed_reels.size)
+    trick_reels =
+      playbills.flat_map(it => it.second_act.reels.filter(reel => reel.setting == setting))
+    expect is_about_half(trick_reels.count(reel => reel.build == :full_size), trick_reels.size)
+  }
+}
+
+fn is_about_half(part: Int, whole: Int) -> Bool { 4 * whole <= 10 * part <= 6 * whole }

@@ -43,6 +43,8 @@ pub fn Show.new(seed: Int) -> Show {
   Show { playbill: Playbill(seed), stage: :title, guesses: [], calls: [] }
 }
 
+pub spec fn Show.awaits_answer(self) -> Bool { @stage is :pedaling(_) | :judging(_) }
+
 // Moves to the next stage, unless this one is waiting for an answer.
 pub fn Show.go_on(edit self) {
   claim @playbill == old @playbill and @guesses == old @guesses and @calls == old @calls

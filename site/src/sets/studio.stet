@@ -20,6 +20,14 @@ pub fn make_film(setting: Setting, seed: Int, build: Build = :full_size) -> Film
   film.shoot(scene, build.scale(), seed)
 }
 
+// Nothing but its water tells a model's film from the real thing's.
+pub proof fn only_the_water_differs(setting: Setting, seed: Int, build: Build) {
+  claim if make_film(setting, seed) returns real
+      and make_film(setting, seed, build: build) returns model {
+    identical(model.scene, real.scene) and identical(model.takes, real.takes)
+  }
+}
+
 fn stage(setting: Setting, edit rng: Rng) -> Scene {
   match setting {
     :kitchen => kitchen.stage(edit rng)

@@ -16,6 +16,13 @@ pub fn tint(now: Cinema) -> Tint {
 }
 
 pub fn Feed.sketch(self, now: Cinema) -> Sketch {
+  // The set isn't shown until the answer is in, and never on the first screen.
+  claim if self == :first or now.show.awaits_answer() { backlot.behind_the_scenes never called }
+
+  // The film that's drawn is the one in the projector, and its dust doesn't keep the film's time.
+  claim before picture.still(drawn, _) { identical(Frozen.of(drawn), now.projector.film) }
+  claim before wear.add_dust(_, seconds) { identical(seconds, now.seconds_in_stage) }
+
   // The intermission has no second projector.
   playhead = if self == :second and now.alongside is some(other) {
     other.playhead
@@ -29,6 +36,16 @@ pub fn Feed.sketch(self, now: Cinema) -> Sketch {
     (:second, :credits) => parade(gravity.believed(now.show.guesses), now.seconds_in_stage)
     else => old_print(now, playhead)
   }
+}
+
+// Until a reel is answered, the picture depends on the film, the place in it and the clock, and on
+// nothing else: not the true pace, the build, the gearing or the earlier answers.
+pub proof fn gives_nothing_away(feed: Feed, one: Cinema, other: Cinema) {
+  require one.show.awaits_answer() and other.show.awaits_answer()
+  require identical(one.projector.film, other.projector.film)
+  require identical(one.projector.playhead, other.projector.playhead)
+  require identical(one.seconds_in_stage, other.seconds_in_stage)
+  claim identical(feed.sketch(one), feed.sketch(other)) and tint(one) == tint(other)
 }
 
 fn on_the_set(now: Cinema, playhead: F64, build: Build) -> Sketch {
