@@ -27,6 +27,9 @@ test "a guess is marked, and the true speed plays alongside" {
   choose(tab, "That looks natural")
   expect tab.texts(css("figcaption span")) == ["104 rpm", "93 rpm"]
   expect tab.is_visible("You ran it 12% too fast, as if gravity were 12.4 m/s².")
+  expect tab.is_visible(
+    "A 1.8 m swing, there and back, takes 2.75 s in life, and took 2.45 s here."
+  )
   expect tab.is_visible(role(:img, "2 of 3 stars")) and tab.texts(css(".total")) == ["★ 2"]
   choose(tab, "Next")
   expect tab.is_visible("Reel 2 of 12") and tab.value("Pace") == "0"

@@ -1,5 +1,6 @@
 import test_tabs { BrowserTab, css, wait }
-import ./visitor { choose, open_show, play_first_act, play_second_act }
+import ./rules/playbill { Playbill }
+import ./visitor { choose, open_show, play_first_act, play_second_act, play_speed_reels }
 
 with test_tabs
 
@@ -36,6 +37,18 @@ test "the credits state the gravity that the guesses point to, and list each ree
   choose(tab, "Another show")
   expect tab.is_visible("Reel 1 of 12") and tab.texts(css(".total")) == ["★ 0"]
   expect tab.address() == "/"
+
+  // The new show's link has to open the new show's reels.
+  play_speed_reels(tab, [0, 0, 0, 0, 0, 0])
+  play_second_act(tab, ["A model", "A model", "A model", "A model", "A model", "A model"])
+  tab.click("Challenge a friend")
+  (_, digits) = (tab.copied() else panic("nothing was copied")).cut_last('=')
+  number = digits?.to_int() else panic("the link has no number")
+  linked = Playbill(number)
+  tab.click("Reel by reel")
+  titles = linked.first_act.reels.map(reel => reel.setting.title)
+    + linked.second_act.reels.map(reel => reel.setting.title)
+  expect number != 7 and column(tab, 2) == titles.map(title => copy title)
 }
 
 test "someone who never pedals earns nothing for it, and keeps an earlier best" {

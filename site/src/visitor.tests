@@ -18,6 +18,10 @@ pub fn choose(tab: BrowserTab, button: Str) {
 // Plays from the title to the intermission, guessing these paces.
 pub fn play_first_act(tab: BrowserTab, paces: [Int]) {
   choose(tab, "Start the show")
+  play_speed_reels(tab, paces)
+}
+
+pub fn play_speed_reels(tab: BrowserTab, paces: [Int]) {
   for pace in paces {
     tab.type("Pace", "{pace}")
     choose(tab, "That looks natural")

@@ -14,6 +14,20 @@ test "gravity goes with the square of the speed" {
   expect believed(guesses_off_by([-24, 0])).is_near(4.905, 1e-9)
 }
 
+test "the credits give the geometric mean of what each guess implies" (
+  seed: Int,
+  paces: [pace.Pace; 6],
+) {
+  var guesses = List<Guess>(), product = 1.0
+  for at, reel in Playbill(seed).first_act.reels {
+    guesses.push(Guess { reel, pace: paces[at] })
+    speed = pace.cadence(paces[at]) / pace.cadence(reel.true_pace)
+    product *= 9.81 * speed * speed
+  }
+
+  expect believed(guesses).is_near(product.cbrt().sqrt(), 1e-9)
+}
+
 test "twice too fast and twice too slow cancel out, but aren't steady" {
   expect believed(guesses_off_by([24, -24])) == 9.81
   expect not are_steady(guesses_off_by([24, -24]))

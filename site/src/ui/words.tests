@@ -33,6 +33,8 @@ test "a model is explained by its scale, its doll and its clue" {
   hurried = Build.model(Model { haste: 3, slowdown: 2 })
   expect build_summary(hurried, docker)
     == "A 1:9 model, slowed 2×. The docker was a doll 20 cm tall."
+  expect build_summary(:full_size, Yardstick { ..docker, centimeters: 175 })
+    == "The docker really was 1.75 m tall."
   expect clue(hurried) == "It needed slowing 3×, so everything fell 50% too fast."
   expect clue(:model(Model { haste: 2, slowdown: 4 })).ends_with("50% too slow.")
   expect clue(:model(Model { haste: 6, slowdown: 6 })).contains("drops of water")
