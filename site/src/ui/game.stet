@@ -34,7 +34,11 @@ task run_projectors {
   }
 }
 
-pub fn pedal(new_pace: Pace) { @cinema.pedal(new_pace) }
+pub fn pedal(new_pace: Pace) {
+  claim film.shoot never called
+
+  @cinema.pedal(new_pace)
+}
 
 pub fn nudge(notches: Int) { pedal(pace.nudged(@current_pace, notches)) }
 
