@@ -19,32 +19,66 @@ reload starts the show over.
     stet prove
     stet release        # writes the site to site/dist
 
+## An open question
+
+Should films differ in length? Each is 8 seconds long at its natural speed, and its iris and its
+first fall keep the film's time. So a player who learns that could time the loop and ignore gravity.
+The brief doesn't say, and hiding it would mean restaging every scene, so it's left as it is.
+
 ## The rules, and how each is checked
 
 **Each scene is computed once, and pedaling changes only its playback rate.**
 - Proved: pedaling leaves the film, the place in it and the answers as they were. Neither pedaling
-  nor the passing of time shoots a film. The second screen has the very same film as the first.
-- Tested: the film advances at the rate that's pedaled, and the two canvases show a crate where it
-  should be at the guessed speed and at the true one.
+  nor the page's clock shoots a film. A step of the show shoots at most one, and none unless the
+  stage changes. A reel keeps its own film while it's on, and the second screen has the very same.
+- Checked by the compiler, for the whole page: falls, swings and splashes are worked out only as a
+  film is shot, and only ui/game.stet can have one shot, by opening a show or moving it on.
+- Tested: the film advances at the rate that's pedaled, through whole shows that are compared with a
+  plain version of the game. The two canvases show a crate where it should be at the guessed speed
+  and at the true one, and the two films start together each time round.
 
 **Every scored scene has an object of stated size, and a visible free fall or swing.**
 - Proved, of the plan for every scene: it has a door or a person of stated height, at least a tenth
   as tall as the picture, and in it from foot to top. It also has either a fall through at least a
   quarter of the picture, which starts and lands in view, or a swing across at least a tenth of it.
-- Tested: the frames follow that plan at 9.81 m/s², and the object is drawn and labeled at its
-  stated height.
+- Proved, of the film: that fall or swing has a pose in every frame. If it's a fall, it starts and
+  lands while the iris is fully open, and the crop at the waterline keeps all that's above it.
+- The proofs stop there. They don't say where a pose is, or what's drawn at it or over it.
+- Tested, on the picture that's judged, for every reel of generated shows: each prop is where
+  9.81 m/s² puts it, and stands out from what's behind, at three or four moments of its fall or
+  swing. The door or person is drawn at its stated height, under a tag that says so. A well slowed
+  model's drops are fat, and real spray is fine.
+- Tested, in Chromium, for the twelve reels of one show: the canvas matches that picture at sample
+  points, and the caption has the stated height.
 
 **Reels start too fast and too slow in equal numbers.**
 - Proved, of every playbill: three speed reels start too fast and three too slow, by amounts that
-  cancel out. One trick reel runs too fast and one too slow, and just three are full size.
-- Tested: the projector opens each reel at the speed that the playbill gives.
+  cancel out. One trick reel runs too fast and one too slow, and just three are full size. Each reel
+  opens at the middle pace, on a projector that's geared as the playbill says.
+- Tested: turning that gearing and the pace into a speed.
+
+**Nothing around the film gives an answer away before it's in.**
+- Proved: until then there's no second projector, the set isn't drawn, and the picture depends only
+  on the film, the place in it and the clock. The dust goes by that clock. A model's film differs
+  from the real thing's only in its water.
+- Checked by the compiler: the rider and the pianist read nothing from ui/game.stet but the pace.
+- Tested, for one show: the words and controls are the same for each of an act's reels, even at the
+  true pace, but for its title, its yardstick and the progress so far. The rider's legs turn at the
+  pace. Over 400 shows, neither a reel's place nor its setting tells its answer.
 
 **The score is fair.**
-- Proved: each reel is answered once and in order, and its second screen starts only after that. A
-  closer guess never earns fewer stars, and not pedaling earns none.
-- Tested: the gravity in the credits, every other figure that the page reports, and the controls.
+- Proved: each reel is answered once and in order, with the pace or the verdict that the game was
+  given, and moving on changes no answer. A closer guess never earns fewer stars, and not pedaling
+  earns none.
+- Tested: that an answer is taken once its reel has run for half a second, the number of stars, the
+  gravity in the credits, the other figures that the page reports, and the controls.
 
-Nobody has listened to the pianist. The tests check only some of its notes, and that it runs.
+The proofs about the game assume that making a film finishes, and those about the page rely on
+Stet's model of pages. No rule above is left to a check at run time.
+
+Nothing checks which way round the canvas's lettering is, or what the style sheet lays over the
+picture. Nobody has listened to the pianist. The tests check only some of its notes, and that it
+runs.
 
 ## Where the brief was silent
 
@@ -72,6 +106,7 @@ It's all in site/src.
 | art/ | drawings, as plain lists of shapes |
 | cinema.stet | the whole game as one value |
 | ui/, app.stet | the page's state, its views, the canvas and the sound |
+| art/eye.tests | how the tests see a drawing, with its crops and whatever covers it |
 
 Of Stet's own parts, the page uses the look, icons, dialog, toasts, shortcuts and data_table. The
 pace has one thumb, so it's the browser's own slider.
