@@ -1,5 +1,6 @@
 import ./rules/gravity
 import ./rules/playbill { Playbill }
+import ./screening { openings }
 
 fn go_on(edit cinema: Cinema) {
   cinema.run(1.0)
@@ -111,6 +112,23 @@ test "the two screens start together again after a gap between frames" {
   guess(edit cinema, speed_reel(cinema).true_pace)
   cinema.run(21.0)
   expect alongside(cinema).playhead == 5.0 and cinema.projector.playhead.is_near(5.0, 1e-9)
+}
+
+// How many sixteenths of a second pass before the film starts over.
+fn time_the_loop(take cinema: Cinema) -> Int {
+  var ticks = 0
+  loop {
+    before = copy cinema.projector.playhead
+    cinema.run(1.0 / 16.0)
+    ticks += 1
+    if cinema.projector.playhead < before { return ticks }
+  }
+}
+
+// Show 7 has reels that start too fast and too slow, and every kind of trick reel.
+test "timing the loop with a stopwatch doesn't tell one reel's answer from another's" {
+  loops = openings(7).map(opening => time_the_loop(opening))
+  expect loops == List.filled(12, loops[0])
 }
 
 // The game as README.md tells it, with no projectors. Stage 0 is the title, 1 to 12 are the speed
