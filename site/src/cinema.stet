@@ -87,6 +87,21 @@ pub fn Cinema.run(edit self, seconds: F64) {
   }
 }
 
+// At the same pace, any two reels that await an answer get through their films together. So a
+// stopwatch learns nothing from the loop.
+pub proof fn reels_keep_the_same_time(one: Cinema, other: Cinema, seconds: F64) {
+  require one.show.awaits_answer() and other.show.awaits_answer()
+  require one.projector.pace == other.projector.pace
+  require identical(one.projector.playhead, other.projector.playhead)
+  claim identical(playhead_after(one, seconds), playhead_after(other, seconds))
+}
+
+spec fn playhead_after(cinema: Cinema, seconds: F64) -> F64 {
+  var later = cinema
+  later.run(seconds)
+  later.projector.playhead
+}
+
 // Moves on from a stage that isn't waiting for an answer. Only this puts a new film in.
 pub fn Cinema.go_on(edit self) {
   claim if old @show.stage is :pedaling(_) | :judging(_) { identical(self, old self) }

@@ -1,5 +1,6 @@
 import ./rules/gravity
 import ./rules/playbill { Playbill }
+import ./rules/reels { Setting }
 import ./screening { openings }
 
 fn go_on(edit cinema: Cinema) {
@@ -129,6 +130,36 @@ fn time_the_loop(take cinema: Cinema) -> Int {
 test "timing the loop with a stopwatch doesn't tell one reel's answer from another's" {
   loops = openings(7).map(opening => time_the_loop(opening))
   expect loops == List.filled(12, loops[0])
+}
+
+// What a stopwatch can time without judging any motion: the ticks at which each prop is let go, and
+// last the one at which the film starts over.
+fn timetable(take projector: Projector, pedaled: Pace) -> List<Int> {
+  projector.pedal(pedaled)
+  var let_go = Map<Int, Int>(), tick = 0
+  while not projector.run(1.0 / 16.0) {
+    tick += 1
+    for at, each in projector.film.takes {
+      :fall(fall) = each.stunt else continue
+      pose = each.track.pose_at(projector.playhead) else panic("a prop is in every frame")
+      if pose.center.y < fall.from.y - 1e-9 and not let_go.has(at) { let_go[at] = tick }
+    }
+  }
+
+  expect let_go.size == projector.film.takes.count(each => each.stunt is :fall(_))
+  let_go.values() + [tick]
+}
+
+test "whatever a reel's answer is, its props are let go and it loops at the same moments" (
+  setting: Setting,
+  seed: Int,
+  true_pace: Pace,
+  build: Build,
+  pedaled: Pace,
+) {
+  honest = timetable(thread_trick_reel(TrickReel { setting, seed, build: :full_size }), pedaled)
+  expect timetable(thread_trick_reel(TrickReel { setting, seed, build }), pedaled) == honest
+  expect timetable(thread_speed_reel(SpeedReel { setting, seed, true_pace }), pedaled) == honest
 }
 
 // The game as README.md tells it, with no projectors. Stage 0 is the title, 1 to 12 are the speed

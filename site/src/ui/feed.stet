@@ -23,6 +23,10 @@ pub fn Feed.sketch(self, now: Cinema) -> Sketch {
   claim before picture.still(drawn, _) { identical(Frozen.of(drawn), now.projector.film) }
   claim before wear.add_dust(_, seconds) { identical(seconds, now.seconds_in_stage) }
 
+  // On the first screen, the picture and its iris are both at the projector's place in the film.
+  claim before picture.still(_, time) { self == :second or identical(time, now.projector.playhead) }
+  claim before wear.add_iris(_, time) { self == :second or identical(time, now.projector.playhead) }
+
   // The intermission has no second projector.
   playhead = if self == :second and now.alongside is some(other) {
     other.playhead
