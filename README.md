@@ -19,12 +19,6 @@ reload starts the show over.
     stet prove
     stet release        # writes the site to site/dist
 
-## An open question
-
-Should films differ in length? Each is 8 seconds long at its natural speed, and its iris and its
-first fall keep the film's time. So a player who learns that could time the loop and ignore gravity.
-The brief doesn't say, and hiding it would mean restaging every scene, so it's left as it is.
-
 ## The rules, and how each is checked
 
 **Each scene is computed once, and pedaling changes only its playback rate.**
@@ -54,13 +48,16 @@ The brief doesn't say, and hiding it would mean restaging every scene, so it's l
 **Reels start too fast and too slow in equal numbers.**
 - Proved, of every playbill: three speed reels start too fast and three too slow, by amounts that
   cancel out. One trick reel runs too fast and one too slow, and just three are full size. Each reel
-  opens at the middle pace, on a projector that's geared as the playbill says.
-- Tested: turning that gearing and the pace into a speed.
+  opens at the middle pace, with a film that was asked for at the speed that the playbill says.
+- Tested: that things move at that speed in the film, and that the true pace makes it life's.
 
 **Nothing around the film gives an answer away before it's in.**
 - Proved: until then there's no second projector, the set isn't drawn, and the picture depends only
-  on the film, the place in it and the clock. The dust goes by that clock. A model's film differs
-  from the real thing's only in its water.
+  on the film, the place in it and the clock. The dust goes by that clock. At the same pace, any two
+  reels get through their films together, so timing the loop or the iris tells nothing. The answer
+  changes neither the scenery nor the cues, and a well slowed model's film differs from the real
+  thing's only in its water.
+- Tested, for generated reels and paces: props are let go at the same moments whatever the answer.
 - Checked by the compiler: the rider and the pianist read nothing from ui/game.stet but the pace.
 - Tested, for one show: the words and controls are the same for each of an act's reels, even at the
   true pace, but for its title, its yardstick and the progress so far. The rider's legs turn at the
@@ -74,7 +71,8 @@ The brief doesn't say, and hiding it would mean restaging every scene, so it's l
   gravity in the credits, the other figures that the page reports, and the controls.
 
 The proofs about the game assume that making a film finishes, and those about the page rely on
-Stet's model of pages. No rule above is left to a check at run time.
+Stet's model of pages. That a reel's speed is between a third of life's and three times it,
+which the proof about the iris needs, is checked whenever a film is made, and tested for every pace.
 
 Nothing checks which way round the canvas's lettering is, or what the style sheet lays over the
 picture. Nobody has listened to the pianist. The tests check only some of its notes, and that it
@@ -84,6 +82,8 @@ runs.
 
 - Every reel opens at 60 rpm and has its own true pace, so the controls give no hint. Nobody in a
   film walks, for the same reason.
+- Every film lasts 9 seconds at 60 rpm, and a setting's props are always let go on the same cues. A
+  reel is too fast or too slow because of how it was shot, as with a camera that's cranked by hand.
 - A guess within about 6% earns three stars, within about 15% two, and within about 25% one. A
   right call earns two.
 - A film at twice its speed shows four times the gravity. The credits give the geometric mean over

@@ -23,7 +23,9 @@ pub type Cinema {
   // There's a second screen just when an answer has been given, and it shows the very same film.
   claim (@alongside is not none) == (@show.stage is :comparing(_) | :unmasking(_))
   claim if @alongside is some(other) { identical(other.film, @projector.film) }
-  // A reel plays its own film, at the speed that the playbill gives, for as long as it's on.
+  // The pedals turn every reel alike, whatever its answer is.
+  claim @projector.gearing == 1
+  // A reel plays its own film, shot at the speed that the playbill gives, for as long as it's on.
   claim match @show.stage {
     :pedaling(reel) => plays_speed_reel(@projector, reel)
     :comparing(guess) => plays_speed_reel(@projector, guess.reel) and @projector.pace == guess.pace
@@ -33,22 +35,21 @@ pub type Cinema {
   }
 
 spec fn plays_speed_reel(projector: Projector, reel: SpeedReel) -> Bool {
-  identical(projector.film, Frozen.of(studio.make_film(reel.setting, reel.seed)))
-    and identical(projector.gearing, pace.speedup(F64(-reel.true_pace)))
+  made = studio.make_film(reel.setting, reel.seed, speed: reel.opening_speed())
+  identical(projector.film, Frozen.of(made))
 }
 
 spec fn plays_trick_reel(projector: Projector, reel: TrickReel) -> Bool {
-  made = studio.make_film(reel.setting, reel.seed, build: reel.build)
-  identical(projector.film, Frozen.of(made))
-    and identical(projector.gearing, reel.build.screen_speed())
-    and projector.pace == pace.opening
+  (speed, scale) = (reel.build.screen_speed(), reel.build.scale())
+  made = studio.make_film(reel.setting, reel.seed, speed: speed, scale: scale)
+  identical(projector.film, Frozen.of(made)) and projector.pace == pace.opening
 }
 
 // The title plays a practice film, which isn't scored and opens at its natural speed.
 pub fn Cinema.new(seed: Int) -> Cinema {
   claim film.shoot.calls.size <= 1
 
-  practice = Projector(Frozen.of(studio.make_film(:alley, seed)), 1.0)
+  practice = Projector(Frozen.of(studio.make_film(:alley, seed)))
   Cinema { show: Show(seed), projector: practice, alongside: none, seconds_in_stage: settling_time }
 }
 
@@ -80,9 +81,9 @@ pub fn Cinema.run(edit self, seconds: F64) {
   if edit @alongside is some(other) {
     // Two speeds are easiest to compare when both films keep starting together.
     if other.run(seconds) and @show.stage is :comparing(_) {
-      // The true speed is already this many seconds past its start.
+      seconds_since_start = other.playhead / other.rate()
       @projector.rewind()
-      _ = @projector.run(other.playhead)
+      _ = @projector.run(seconds_since_start)
     }
   }
 }
@@ -131,13 +132,12 @@ pub fn Cinema.go_on(edit self) {
 }
 
 fn thread_speed_reel(reel: SpeedReel) -> Projector {
-  made = studio.make_film(reel.setting, reel.seed)
-  Projector(Frozen.of(made), pace.speedup(F64(pace.opening - reel.true_pace)))
+  Projector(Frozen.of(studio.make_film(reel.setting, reel.seed, speed: reel.opening_speed())))
 }
 
 fn thread_trick_reel(reel: TrickReel) -> Projector {
-  made = studio.make_film(reel.setting, reel.seed, build: reel.build)
-  Projector(Frozen.of(made), reel.build.screen_speed())
+  (speed, scale) = (reel.build.screen_speed(), reel.build.scale())
+  Projector(Frozen.of(studio.make_film(reel.setting, reel.seed, speed: speed, scale: scale)))
 }
 
 // Takes the pace that's being pedaled as the guess, and starts the true speed alongside.
@@ -147,16 +147,19 @@ pub fn Cinema.guess(edit self) {
     @show.stage == :comparing(marks.Guess { reel, pace: @projector.pace })
       and @projector.pace == old @projector.pace
       and @alongside is some(other)
-      and other.gearing == 1.0
-      and other.pace == pace.opening
+      and other.gearing == 1
+      and other.pace == reel.true_pace
   } else {
     identical(self, old self)
   }
 
-  if not @is_settled() or @show.stage is not :pedaling(_) { return }
+  :pedaling(reel) = @show.stage else return
+  if not @is_settled() { return }
+  var truth = Projector(@projector.film)
+  truth.pedal(reel.true_pace)
   @show.guess(@projector.pace)
   @projector.rewind()
-  @alongside = Projector(@projector.film, 1.0)
+  @alongside = truth
   @seconds_in_stage = 0.0
 }
 
@@ -166,7 +169,7 @@ pub fn Cinema.call(edit self, verdict: Verdict) {
   claim if old @is_settled() and old @show.stage is :judging(reel) {
     @show.stage == :unmasking(marks.Call { reel, verdict })
       and @alongside is some(other)
-      and other.gearing == F64(reel.build.haste())
+      and other.gearing == reel.build.slowdown()
       and other.pace == pace.opening
   } else {
     identical(self, old self)
@@ -176,6 +179,6 @@ pub fn Cinema.call(edit self, verdict: Verdict) {
   if not @is_settled() { return }
   @show.call(verdict)
   @projector.rewind()
-  @alongside = Projector(@projector.film, F64(reel.build.haste()))
+  @alongside = Projector(@projector.film, gearing: reel.build.slowdown())
   @seconds_in_stage = 0.0
 }

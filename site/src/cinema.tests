@@ -21,16 +21,30 @@ fn speed_reel(cinema: Cinema) -> SpeedReel {
 
 fn alongside(cinema: Cinema) -> Projector { cinema.alongside else panic("there's one screen") }
 
+// How many times faster than life the first screen is running. motion.tests checks that each film
+// is shot at the speed that's taken here.
+fn speed_on_screen(cinema: Cinema) -> F64 {
+  shot_at = match cinema.show.stage {
+    :pedaling(reel) => reel.opening_speed()
+    :comparing(guess) => guess.reel.opening_speed()
+    :judging(reel) => reel.build.screen_speed()
+    :unmasking(call) => call.reel.build.screen_speed()
+    :title | :intermission | :credits => 1.0
+  }
+
+  shot_at * cinema.projector.rate()
+}
+
 test "each speed reel opens as the playbill says, and is natural at its true pace" {
   var cinema = Cinema(5), opening_speeds = List<F64>()
   for _ in 0..6 {
     go_on(edit cinema)
-    (reel, speed) = (speed_reel(cinema), cinema.projector.speed())
+    (reel, speed) = (speed_reel(cinema), speed_on_screen(cinema))
     expect cinema.projector.pace == pace.opening and cinema.projector.playhead == 0.0
     expect if reel.opening_tempo() == :too_fast { speed > 1.29 } else { speed < 0.78 }
     opening_speeds.push(speed)
     guess(edit cinema, reel.true_pace)
-    expect cinema.projector.speed().is_near(1.0, 1e-12)
+    expect speed_on_screen(cinema).is_near(1.0, 1e-12)
   }
 
   expect opening_speeds.count(speed => speed > 1.0) == 3
@@ -43,7 +57,7 @@ test "the film moves on by the time that passes, times its speed, and loops" {
   expect cinema.projector.playhead == 1.0
   cinema.run(1.5)
   expect cinema.projector.playhead == 4.0
-  cinema.run(2.5)
+  cinema.run(3.0)
   expect cinema.projector.playhead == 1.0
 }
 
@@ -65,12 +79,17 @@ test "the gravity that's reported is the gravity on the screen" {
 test "the true speed plays alongside a guess, and the two keep starting together" {
   var cinema = Cinema(2)
   go_on(edit cinema)
+  rate = pace.speedup(F64(speed_reel(cinema).true_pace))
   guess(edit cinema, speed_reel(cinema).true_pace + 12)
   cinema.pedal(0)  // It's too late.
   cinema.run(2.0)
-  expect alongside(cinema).playhead == 2.0 and cinema.projector.playhead.is_near(2.828, 0.001)
-  cinema.run(6.0)
-  expect alongside(cinema).playhead == 0.0 and cinema.projector.playhead == 0.0
+  expect alongside(cinema).playhead == 2.0 * rate
+  expect (cinema.projector.playhead / rate).is_near(2.828, 0.001)
+
+  // The true speed is now one of the film's seconds into its second time round.
+  cinema.run(10.0 / rate - 2.0)
+  expect alongside(cinema).playhead.is_near(1.0, 1e-9)
+  expect cinema.projector.playhead.is_near(2.0.sqrt(), 1e-9)
 }
 
 test "a trick reel plays at the studio's speed, and then at the set's alongside" {
@@ -88,8 +107,8 @@ test "a trick reel plays at the studio's speed, and then at the set's alongside"
     cinema.call(:model)
     cinema.run(0.5)
     (haste, slowdown) = (F64(reel.build.haste()), F64(reel.build.slowdown()))
-    expect cinema.projector.playhead.is_near(0.5 * haste / slowdown, 1e-9)
-    expect alongside(cinema).playhead == 0.5 * haste
+    expect cinema.projector.playhead == 0.5 and speed_on_screen(cinema) == haste / slowdown
+    expect alongside(cinema).playhead == 0.5 * slowdown
     expect cinema.projector.film.spray.any(drop => drop.radius > 0.006) == (haste > 1.0)
   }
 }
@@ -111,7 +130,7 @@ test "the two screens start together again after a gap between frames" {
   var cinema = Cinema(2)
   go_on(edit cinema)
   guess(edit cinema, speed_reel(cinema).true_pace)
-  cinema.run(21.0)
+  cinema.run(23.0 / alongside(cinema).rate())
   expect alongside(cinema).playhead == 5.0 and cinema.projector.playhead.is_near(5.0, 1e-9)
 }
 
@@ -188,9 +207,12 @@ fn PlainGame.wants_guess(self) -> Bool { @speed_reel() is not none and @stage % 
 
 fn PlainGame.wants_call(self) -> Bool { @trick_reel() is not none and @stage % 2 == 0 }
 
+// How many times faster a film goes by than at 60 rpm.
+fn rate_at(notches: Int) -> F64 { (F64(notches) / 24.0).exp2() }
+
 fn PlainGame.speed(self) -> F64 {
   if @trick_reel()?.build is some(:model(model)) { return F64(model.haste) / F64(model.slowdown) }
-  (F64(@pace - (@speed_reel()?.true_pace else 0)) / 24.0).exp2()
+  rate_at(@pace - (@speed_reel()?.true_pace else 0))
 }
 
 fn PlainGame.advance(edit self, stars: Int) {
@@ -202,11 +224,11 @@ fn PlainGame.follow(edit self, step: Step) {
   match step {
     :wait(eighths) => {
       @seconds += F64(eighths) / 8.0
-      @film_seconds += F64(eighths) / 8.0 * @speed()
+      @film_seconds += F64(eighths) / 8.0 * rate_at(@pace)
 
       // Beside the true speed, a guess starts over whenever that does.
-      if @speed_reel() is not none and not @wants_guess() {
-        @film_seconds = @seconds.floor_mod(8.0) * @speed()
+      if @speed_reel() is some(reel) and not @wants_guess() {
+        @film_seconds = @seconds.floor_mod(9.0 / rate_at(reel.true_pace)) * rate_at(@pace)
       }
     }
     :pedal(to) => if @stage == 0 or @wants_guess() { @pace = to }
@@ -241,8 +263,8 @@ fn take_step(edit cinema: Cinema, edit plain: PlainGame, step: Step) {
   expect (cinema.show.stage == :credits) == (plain.stage == 26)
   if plain.stage < 26 {
     // The film is a loop, so a playhead that's just short of its end is next to one at its start.
-    lead = (cinema.projector.playhead - plain.film_seconds + 4.0).floor_mod(8.0) - 4.0
-    expect lead.abs() < 1e-6 and cinema.projector.speed().is_near(plain.speed(), 1e-12)
+    lead = (cinema.projector.playhead - plain.film_seconds + 4.5).floor_mod(9.0) - 4.5
+    expect lead.abs() < 1e-6 and speed_on_screen(cinema).is_near(plain.speed(), 1e-12)
   }
 }
 

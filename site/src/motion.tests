@@ -6,7 +6,7 @@ import ./art/reading { dots_in }
 import ./cinema { Cinema }
 import ./film/point { Point, point }
 import ./film/stunts { Fall, Prop, Swing }
-import ./screening { in_picture, meter, openings, played }
+import ./screening { in_picture, life_second, meter, openings, played }
 import ./ui/feed { Feed }
 
 // The prop is around `center`, and part of it stands out from what's behind. The anchor and the
@@ -28,7 +28,7 @@ fn middle_of(points: [Point]) -> Point {
 }
 
 fn expect_fall_in_sight(opening: Cinema, fall: Fall) {
-  duration = ((fall.from.y - fall.to.y) / 4.905).sqrt()
+  duration = ((fall.from.y - fall.to.y) / 4.905).sqrt() * life_second(opening)
   for share in [0.0, 0.4, 0.7, 0.95] {
     center = fall.from
       + point((fall.to.x - fall.from.x) * share, (fall.to.y - fall.from.y) * share * share)
@@ -41,7 +41,13 @@ fn expect_swing_in_sight(opening: Cinema, swing: Swing) {
   for (periods, side) in [(0.5, -1.0), (0.75, 0.0), (1.0, 1.0)] {
     x = side * swing.reach
     center = swing.pivot + point(x, -(swing.length * swing.length - x * x).sqrt())
-    expect_in_sight(opening, periods * swing.period(), swing.prop, swing.radius, center)
+    expect_in_sight(
+      opening,
+      periods * swing.period() * life_second(opening),
+      swing.prop,
+      swing.radius,
+      center,
+    )
   }
 }
 
@@ -73,7 +79,7 @@ test "a well slowed model is seen to throw fat drops, and the real thing a fine 
   for opening in openings(seed) {
     :judging(reel) = opening.show.stage else continue
     :fall(fall) = opening.projector.film.scene.blocking.lead else panic("a trick reel has a splash")
-    now = played(opening, fall.landing_time() + 0.2)
+    now = played(opening, fall.start + (fall.duration() + 0.2) * life_second(opening))
     if reel.build == :full_size {
       expect drops_in_sight(now, 0.0) >= 300
       expect dots_in(Feed.first.sketch(now)).all(dot => dot.radius < 0.03)

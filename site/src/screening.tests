@@ -19,10 +19,19 @@ pub fn openings(seed: Int) -> List<Cinema> {
   found
 }
 
-// The cinema once it has played this many of the film's own seconds.
-pub fn played(take opening: Cinema, film_seconds: F64) -> Cinema {
-  opening.run(film_seconds / opening.projector.speed())
+// The cinema once a reel has played this long at the opening pace.
+pub fn played(take opening: Cinema, seconds: F64) -> Cinema {
+  opening.run(seconds)
   opening
+}
+
+// How long a second of life should last at the opening pace, by the playbill.
+pub fn life_second(opening: Cinema) -> F64 {
+  match opening.show.stage {
+    :pedaling(reel) => (F64(reel.true_pace) / 24.0).exp2()
+    :judging(reel) => F64(reel.build.slowdown()) / F64(reel.build.haste())
+    else => panic("no reel is waiting for an answer")
+  }
 }
 
 // How much of the picture's height a meter should take up.

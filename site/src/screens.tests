@@ -6,7 +6,7 @@ with test_tabs
 
 // Show 7's third reel is the warehouse, whose true pace is -12. Its picture is 8.67 m tall. The
 // door is 3.6 m right of the middle, and the first crate hangs 1.1 m left of it, with its bottom
-// 5.09 m up. It's let go one second into the film.
+// 5.09 m up. At 60 rpm it's let go after one second, and falls √2 times as fast as in life.
 const picture_meters = 8.67
 
 fn open_warehouse() -> BrowserTab {
@@ -40,22 +40,22 @@ test "the door is drawn as tall as it's said to be" {
 test "the film runs at the speed that's pedaled, and carries on from where it was" {
   tab = open_warehouse()
 
-  // It has run for 0.75 s at √2 times life, and now runs for 0.5 s at its true speed. That's
-  // 0.561 s of falling, or 1.54 m.
+  // It has run for 0.75 s, and now runs for 1 s at its true speed, at which the crate hangs for
+  // 0.25 × √2 s more. That leaves 0.646 s of falling, or 2.05 m.
   tab.type("Pace", "-12")
-  wait(500ms)
-  expect crate_height(tab, "This Side Up").is_near(5.09 - 1.54, 0.05)
+  wait(1s)
+  expect crate_height(tab, "This Side Up").is_near(5.09 - 2.05, 0.05)
 }
 
 test "the two screens show the guess and the true speed" {
   tab = open_warehouse()
   tab.type("Pace", "-16")
   choose(tab, "That looks natural")
-  wait(1s)
+  wait(1500ms)
 
-  // After 1.75 s, the true crate has fallen for 0.75 s. The other, at 0.891 times life, has fallen
-  // for 0.559 s.
-  expect crate_height(tab, "True speed").is_near(5.09 - 2.76, 0.05)
-  expect crate_height(tab, "Your speed").is_near(5.09 - 1.53, 0.05)
+  // After 2.25 s, the true crate has fallen for 2.25 - √2 = 0.836 s. The other, at 0.891 times
+  // life, has fallen for 0.590 s.
+  expect crate_height(tab, "True speed").is_near(5.09 - 3.43, 0.05)
+  expect crate_height(tab, "Your speed").is_near(5.09 - 1.71, 0.05)
   expect tab.is_visible("A fall of 5.1 m takes 1.02 s in life, and took 1.14 s here.")
 }

@@ -9,7 +9,7 @@ import ./ui/feed { Feed }
 // each is found in the same place at both ends of the film.
 test "each reel's door or person shows from foot to top, as tall as it's said to be" (seed: Int) {
   set_time_limit(120s)
-  for now in openings(seed).flat_map(opening => [played(opening, 0.5), played(opening, 7.5)]) {
+  for now in openings(seed).flat_map(opening => [played(opening, 0.5), played(opening, 8.5)]) {
     (screen, yardstick) = (Feed.first.sketch(now), now.projector.film.scene.blocking.yardstick)
     (foot, height) =
       (in_picture(now, yardstick.foot), F64(yardstick.centimeters) / 100.0 * meter(now))

@@ -1,4 +1,4 @@
-import ../rules/reels { Model, Setting }
+import ../rules/reels { Setting }
 import ../sets/studio { make_film }
 import ./reading { dots_in, placements_of, words_in }
 
@@ -26,7 +26,7 @@ test "a swinging sign starts to one side, and is on the other half a period late
 
 test "a tiny model's drops are all drawn fatter than any real one" {
   real = dots_in(still(make_film(:viaduct, 11), 2.3)).map(dot => dot.radius)
-  tiny = make_film(:viaduct, 11, build: :model(Model { haste: 5, slowdown: 5 }))
+  tiny = make_film(:viaduct, 11, scale: 25)
   fake = dots_in(still(tiny, 2.3)).map(dot => dot.radius)
   expect real.size > 300 and real.all(radius => radius < 0.03)
   expect 0 < fake.size < 30 and fake.all(radius => radius >= 0.05)

@@ -14,8 +14,7 @@ const open_radius = 0.84
 
 const flickers_per_second = 10.0
 
-// The dust goes by the clock on the wall, since dust that kept the film's time would hint at its
-// speed.
+// The dust goes by the clock on the wall, so that it flickers the same way at any pace.
 pub fn add_dust(edit it: Sketch, seconds: F64) {
   var rng = random.new((seconds * flickers_per_second).to_int_clamped())
   for _ in 0..rng.below(4) {
@@ -30,7 +29,7 @@ pub fn add_dust(edit it: Sketch, seconds: F64) {
 }
 
 pub fn add_iris(edit it: Sketch, playhead: F64) {
-  claim if 0.5 <= playhead <= 7.0 { identical(it, old it) }
+  claim if 0.5 <= playhead <= 8.5 { identical(it, old it) }
 
   opening = min(playhead, film.length - playhead) / iris_time
   if opening >= 1.0 { return }

@@ -1,5 +1,6 @@
 // What makes a scene fair to judge: something of a stated size, and a fall or a swing, both in full
 // view. A scene can't be made without them.
+import ../rules/reels { Speed }
 import ./point { Point }
 import ./stunts { Fall, Stunt, Swing }
 
@@ -55,8 +56,8 @@ pub fn is_fair(shot: Shot, yardstick: Yardstick, lead: Stunt) -> Bool {
 }
 
 // The lead's fall is in the part of the film that the iris leaves alone.
-pub proof fn falls_in_good_time(blocking: Blocking) {
-  claim if blocking.lead is :fall(fall) { 0.5 <= fall.start and fall.landing_time() <= 7.0 }
+pub proof fn falls_in_good_time(blocking: Blocking, speed: Speed) {
+  claim if blocking.lead is :fall(fall) { 0.5 <= fall.start and fall.landing_time(speed) <= 8.5 }
 }
 
 // It's at least a tenth as tall as the picture, and all of it shows.

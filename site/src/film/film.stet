@@ -1,15 +1,20 @@
 // A film is every frame of a scene, computed once. Playing it only looks frames up.
+//
+// The film's seconds are those that pass while it plays at the opening pace. Every film has as many
+// frames as any other, so its length tells nothing. One that looks too fast was shot with the
+// camera cranked too slowly, and has more of life between one frame and the next.
 import random { Rng }
+import ../rules/reels { Speed }
 import ./point { Point, point }
 import ./scene { Scene }
 import ./splash { Drop, Fleck }
 import ./stunts { Fall, Pose, Prop, Stunt }
 
-// In seconds, at the film's natural speed.
-pub const length = 8.0
+// In the film's seconds.
+pub const length = 9.0
 
 const frames_per_second = 60.0
-const frame_count = 481
+const frame_count = 541
 
 // Where one thing is in each frame, from `first_frame` until it's gone.
 pub data Track { radius: F64, first_frame: Int = 0, poses: List<Pose> }
@@ -44,38 +49,44 @@ pub type Film {
 
 // `scale` is how many times smaller than life the set is. A model goes through just the same
 // motions as the real thing, only sooner, so the scale changes nothing here but the water.
-pub fn shoot(take scene: Scene, scale: Int, seed: Int) -> Film {
+pub fn shoot(take scene: Scene, speed: Speed, scale: Int, seed: Int) -> Film {
   claim identical(result.scene, scene)
 
   var rng = random.new(seed), spray = List<Track>(), foam = List<Track>()
   for stunt in scene.stunts() {
     if stunt is :fall(fall) and fall.is_into_water {
-      spray.append(splash.drops(fall, scale, edit rng).map(drop => follow_drop(drop, fall)))
-      foam.append(splash.foam(fall, scale, edit rng).map(fleck => follow_fleck(fleck, fall)))
+      spray.append(splash.drops(fall, scale, edit rng).map(drop => follow_drop(drop, fall, speed)))
+      foam.append(splash.foam(fall, scale, edit rng).map(fleck => follow_fleck(fleck, fall, speed)))
     }
   }
 
-  takes = scene.stunts().map(stunt => Take { stunt, track: follow(stunt) })
+  takes = scene.stunts().map(stunt => Take { stunt, track: follow(stunt, speed) })
   Film { scene, takes, spray, foam }
 }
 
-fn follow(stunt: Stunt) -> Track {
+fn follow(stunt: Stunt, speed: Speed) -> Track {
   match stunt {
     :fall(fall) => Track {
       radius: fall.radius,
-      poses: List.filled_by(frame_count, frame => fall.pose_at(time_of(frame))),
+      poses: List.filled_by(
+        frame_count,
+        frame => fall.pose_at(speed * (time_of(frame) - fall.start)),
+      ),
     }
-    :swing(swing) => Track { radius: swing.radius, poses: swing.poses(frame_count, time_of(1)) }
+    :swing(swing) => Track {
+      radius: swing.radius,
+      poses: swing.poses(frame_count, speed * time_of(1)),
+    }
   }
 }
 
 // A drop is followed from the splash until it's back down.
-fn follow_drop(drop: Drop, fall: Fall) -> Track {
-  splash_time = fall.landing_time()
+fn follow_drop(drop: Drop, fall: Fall, speed: Speed) -> Track {
+  splash_time = fall.landing_time(speed)
   first_frame = frame_after(splash_time)
   var poses = List<Pose>()
   for frame in first_frame..frame_count {
-    center = drop.center_at(time_of(frame) - splash_time)
+    center = drop.center_at(speed * (time_of(frame) - splash_time))
     if center.y < fall.surface() { break }
     poses.push(Pose { center })
   }
@@ -83,11 +94,11 @@ fn follow_drop(drop: Drop, fall: Fall) -> Track {
   Track { radius: drop.radius, first_frame, poses }
 }
 
-fn follow_fleck(fleck: Fleck, fall: Fall) -> Track {
-  splash_time = fall.landing_time()
+fn follow_fleck(fleck: Fleck, fall: Fall, speed: Speed) -> Track {
+  splash_time = fall.landing_time(speed)
   first_frame = frame_after(splash_time)
-  poses = List.filled_by(frame_after(fleck.life), frame => {
-    Pose { center: fleck.center_at(time_of(first_frame + frame) - splash_time) }
+  poses = List.filled_by(frame_after(fleck.life / speed), frame => {
+    Pose { center: fleck.center_at(speed * (time_of(first_frame + frame) - splash_time)) }
   })
 
   Track { radius: fleck.radius, first_frame, poses }

@@ -11,10 +11,10 @@ const barrel = Fall {
   is_into_water: true,
 }
 
-fn barrel_film(scale: Int) -> Film {
+fn barrel_film(scale: Int, speed: Speed = 1.0) -> Film {
   door = Yardstick { subject: :door, foot: point(1.0, 0.0), centimeters: 200 }
   blocking = Blocking(Shot { height: 9.0 }, door, :fall(barrel))
-  shoot(Scene { blocking, extras: [], scenery: Sketch {}, tint: :sea }, scale, 7)
+  shoot(Scene { blocking, extras: [], scenery: Sketch {}, tint: :sea }, speed, scale, 7)
 }
 
 fn height_at(track: Track, time: F64) -> F64 {
@@ -37,6 +37,20 @@ test "the prop and every drop fall under Earth's gravity" {
   film = barrel_film(1)
   expect acceleration(film.takes[0].track, 1.5).is_near(9.81, 0.001)
   expect film.spray.all(drop => acceleration(drop, 2.15).is_near(9.81, 0.001))
+}
+
+// The barrel is still let go at 1 second, and so hits the water at 3.
+test "at half of life's speed, the prop, its spray and its foam all take twice as long" {
+  (slow, real) = (barrel_film(1, speed: 0.5), barrel_film(1))
+  expect acceleration(slow.takes[0].track, 2.0).is_near(9.81 / 4.0, 0.001)
+  for (slowed, tracks) in [(slow.spray, real.spray), (slow.foam, real.foam)] {
+    expect slowed.size == tracks.size
+    for at, track in tracks {
+      expect slowed[at].pose_at(2.95) is none
+      expect height_at(slowed[at], 3.2).is_near(height_at(track, 2.1), 1e-9)
+      expect (slowed[at].poses.size - 2 * track.poses.size).abs() <= 3
+    }
+  }
 }
 
 test "there's spray only from the splash until it has come back down" {

@@ -2,6 +2,7 @@
 // in seconds, and angles are in radians, counterclockwise.
 import math { pi }
 import ../rules/gravity
+import ../rules/reels { Speed }
 import ./point { Point, point }
 
 // `bounce` is the share of its speed that a prop keeps when it hits the ground.
@@ -22,8 +23,9 @@ pub data Pose { center: Point, turn: F64 = 0.0 }
 
 pub type Stunt = fall(Fall) | swing(Swing)
 
-// A prop travels along a ledge, leaves it at `from` when the time is `start`, and comes down at
-// `to`. Both points are the prop's center.
+// A prop travels along a ledge, leaves it at `from`, and comes down at `to`. Both points are the
+// prop's center. `start` is when it leaves, in the film's seconds, so that cue comes at the same
+// moment whatever the film's speed.
 pub data Fall {
   prop: Prop,
   radius: F64,
@@ -47,7 +49,8 @@ pub fn fall_time(height: F64) -> F64 { (2.0 * height / gravity.earth).sqrt() }
 
 pub fn Fall.duration(self) -> F64 { fall_time(@from.y - @to.y) }
 
-pub fn Fall.landing_time(self) -> F64 { @start + @duration() }
+// In the film's seconds.
+pub fn Fall.landing_time(self, speed: Speed) -> F64 { @start + @duration() / speed }
 
 pub fn Fall.landing_speed(self) -> F64 { gravity.earth * @duration() }
 
@@ -57,6 +60,7 @@ pub fn Fall.surface(self) -> F64 { @to.y - @radius }
 // The same fall, made by another prop that follows this one along the ledge.
 pub fn Fall.later(self, seconds: F64) -> Fall { Fall { ..self, start: @start + seconds } }
 
+// `time` counts from when the prop leaves its ledge, and is negative before that.
 pub fn Fall.pose_at(self, time: F64) -> Pose {
   center = point(@x_at(time), @y_at(time))
   Pose { center, turn: if @prop.is_round { -center.x / @radius } else { @tumble_at(time) } }
@@ -64,7 +68,7 @@ pub fn Fall.pose_at(self, time: F64) -> Pose {
 
 fn Fall.x_at(self, time: F64) -> F64 {
   drift = (@to.x - @from.x) / @duration()
-  since_landing = time - @landing_time()
+  since_landing = time - @duration()
   if since_landing <= 0.0 { return @to.x + drift * since_landing }
 
   stopping_time = if @prop.is_round and not @is_into_water { rolling_time } else { sliding_time }
@@ -72,9 +76,9 @@ fn Fall.x_at(self, time: F64) -> F64 {
 }
 
 fn Fall.y_at(self, time: F64) -> F64 {
-  if time <= @start { return @from.y }
-  since_landing = time - @landing_time()
-  if since_landing <= 0.0 { return @from.y + height_after(0.0, time - @start) }
+  if time <= 0.0 { return @from.y }
+  since_landing = time - @duration()
+  if since_landing <= 0.0 { return @from.y + height_after(0.0, time) }
   if @is_into_water {
     return @to.y - sinking_share * @landing_speed() * since_landing
   }
@@ -98,7 +102,7 @@ fn Fall.bounce_height(self, since_landing: F64) -> F64 {
 // bounces.
 fn Fall.tumble_at(self, time: F64) -> F64 {
   direction = (@from.x - @to.x).sign()
-  progress = ((time - @start) / @duration()).clamp(0.0, 1.0)
+  progress = (time / @duration()).clamp(0.0, 1.0)
   if progress < 1.0 or @is_into_water { return direction * pi * progress }
   direction * pi + 0.3 * ((@y_at(time) - @to.y) / @radius).tanh()
 }

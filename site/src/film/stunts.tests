@@ -8,28 +8,28 @@ const ball = Fall {
 }
 
 test "a prop keeps to its ledge, and then falls a quarter of the way in half the time" {
-  expect ball.pose_at(0.5).center.y == 5.005 and ball.pose_at(0.5).center.x.is_near(-1.0, 1e-9)
-  expect ball.pose_at(1.5).center.y.is_near(3.77875, 1e-9)
-  expect ball.pose_at(2.0).center.y.is_near(0.1, 1e-6)
-  expect ball.pose_at(2.0).center.x.is_near(2.0, 1e-6)
+  expect ball.pose_at(-0.5).center.y == 5.005 and ball.pose_at(-0.5).center.x.is_near(-1.0, 1e-9)
+  expect ball.pose_at(0.5).center.y.is_near(3.77875, 1e-9)
+  expect ball.pose_at(1.0).center.y.is_near(0.1, 1e-6)
+  expect ball.pose_at(1.0).center.x.is_near(2.0, 1e-6)
 }
 
 test "a ball bounces back to 61% of its height, and comes to rest in the end" {
-  expect ball.pose_at(2.78).center.y.is_near(0.1 + 2.984202, 1e-6)
-  expect ball.pose_at(3.56).center.y.is_near(0.1, 1e-6)
+  expect ball.pose_at(1.78).center.y.is_near(0.1 + 2.984202, 1e-6)
+  expect ball.pose_at(2.56).center.y.is_near(0.1, 1e-6)
   expect ball.pose_at(20.0).center.y == 0.1
 }
 
 test "nothing goes through the ground, or bounces higher than it began" (prop: Prop, tick: u8) {
-  expect 0.1 - 1e-9 <= Fall { ..ball, prop }.pose_at(F64(tick) / 30.0).center.y <= 5.005
+  expect 0.1 - 1e-9 <= Fall { ..ball, prop }.pose_at(F64(tick) / 30.0 - 1.0).center.y <= 5.005
 }
 
 test "a prop sinks in water" {
-  expect Fall { ..ball, is_into_water: true }.pose_at(2.5).center.y < -1.0
+  expect Fall { ..ball, is_into_water: true }.pose_at(1.5).center.y < -1.0
 }
 
 test "a crate comes to rest flat" {
-  expect Fall { ..ball, prop: :crate }.pose_at(7.0).turn.abs() == pi
+  expect Fall { ..ball, prop: :crate }.pose_at(6.0).turn.abs() == pi
 }
 
 // Four times the time that a swing takes to reach its middle.

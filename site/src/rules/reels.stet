@@ -16,8 +16,22 @@ pub table Setting | title: Str {
 // How a film's motion looks, given the sizes of the things in it.
 pub type Tempo = too_slow | natural | too_fast
 
+// How many times faster than life a film's action is at the opening pace.
+pub type Speed = F64 where 0.33 <= it <= 3.0
+
 // The film looks natural when it's pedaled at `true_pace`.
 pub data SpeedReel { setting: Setting, seed: Int, true_pace: Pace }
+
+pub fn SpeedReel.opening_speed(self) -> Speed {
+  claim identical(result, pace.speedup(F64(-@true_pace)))
+
+  pace.speedup(F64(pace.opening - @true_pace))
+}
+
+test "every reel that can be written has a speed that a film can be shot at" {
+  reel = SpeedReel { setting: :inn, seed: 0, true_pace: each(pace.slowest..=pace.fastest) }
+  expect (reel.opening_speed() * pace.speedup(F64(reel.true_pace))).is_near(1.0, 1e-12)
+}
 
 pub fn SpeedReel.opening_tempo(self) -> Tempo {
   // A reel that starts too fast is one that has to be pedaled slower.
@@ -46,7 +60,7 @@ pub fn Build.slowdown(self) -> Int {
 }
 
 // How many times faster than life things move on the screen.
-pub fn Build.screen_speed(self) -> F64 { F64(@haste()) / F64(@slowdown()) }
+pub fn Build.screen_speed(self) -> Speed { F64(@haste()) / F64(@slowdown()) }
 
 pub fn Build.tempo(self) -> Tempo {
   claim (result == :too_fast) == (@screen_speed() > 1.0)

@@ -3,7 +3,7 @@
 import random { Rng }
 import ../film/film { Film }
 import ../film/scene { Scene }
-import ../rules/reels { Build, Setting }
+import ../rules/reels { Setting, Speed }
 import ./alley
 import ./clock_tower
 import ./harbor
@@ -13,18 +13,20 @@ import ./lighthouse
 import ./viaduct
 import ./warehouse
 
-pub fn make_film(setting: Setting, seed: Int, build: Build = :full_size) -> Film {
+// `scale` is how many times smaller than life the set is.
+pub fn make_film(setting: Setting, seed: Int, speed: Speed = 1.0, scale: Int = 1) -> Film {
   var rng = random.new(seed)
   var scene = stage(setting, edit rng)
   scene.is_mirrored = rng.chance(0.5)
-  film.shoot(scene, build.scale(), seed)
+  film.shoot(scene, speed, scale, seed)
 }
 
-// Nothing but its water tells a model's film from the real thing's.
-pub proof fn only_the_water_differs(setting: Setting, seed: Int, build: Build) {
+// A reel's answer never changes its scenery or its cues. At life's speed, nothing but its water
+// tells a model's film from the real thing's.
+pub proof fn only_speed_and_water_differ(setting: Setting, seed: Int, speed: Speed, scale: Int) {
   claim if make_film(setting, seed) returns real
-      and make_film(setting, seed, build: build) returns model {
-    identical(model.scene, real.scene) and identical(model.takes, real.takes)
+      and make_film(setting, seed, speed: speed, scale: scale) returns other {
+    identical(other.scene, real.scene) and if speed == 1.0 { identical(other.takes, real.takes) }
   }
 }
 

@@ -1,14 +1,18 @@
 import ../film/point { Point }
 import ../rules/playbill { Playbill }
-import ../rules/reels { Model }
+
+// No show has a reel that's slower or faster than these.
+const slowest = 0.5
+const fastest = 2.0
 
 fn span(values: [F64]) -> F64 { (values.max() else 0.0) - (values.min() else 0.0) }
 
 // This looks at the frames themselves, where the proof looks at the plan for them.
 test "every film shows its lead falling or swinging in the first four seconds" {
+  speed = each(slowest, 1.0, fastest)
   for setting in Setting.all {
     for seed in 0..15 {
-      made = make_film(setting, seed)
+      made = make_film(setting, seed, speed: speed)
       (shot, lead) = (made.scene.blocking.shot, made.takes[0])
       path: List<Point> = lead.track.poses[..240].map(pose => pose.center)
       seen = path.filter(at => shot.shows(at, 0.0))
@@ -27,7 +31,7 @@ test "every fall has landed a second before its film ends" {
   for setting in Setting.all {
     for seed in 0..15 {
       for stunt in make_film(setting, seed).scene.stunts() {
-        if stunt is :fall(fall) { expect fall.landing_time() < film.length - 1.0 }
+        if stunt is :fall(fall) { expect fall.landing_time(slowest) < film.length - 1.0 }
       }
     }
   }
@@ -36,14 +40,15 @@ test "every fall has landed a second before its film ends" {
 test "every trick reel has a splash to judge by" {
   for seed in 0..10 {
     for reel in Playbill(seed).second_act.reels {
-      expect not make_film(reel.setting, reel.seed, build: reel.build).spray.is_empty()
+      (speed, scale) = (reel.build.screen_speed(), reel.build.scale())
+      expect not make_film(reel.setting, reel.seed, speed: speed, scale: scale).spray.is_empty()
     }
   }
 }
 
 test "nothing but its water tells a model's film from the real thing's" {
   real = make_film(:viaduct, 3)
-  model = make_film(:viaduct, 3, build: :model(Model { haste: 5, slowdown: 5 }))
+  model = make_film(:viaduct, 3, scale: 25)
   expect model.scene == real.scene and model.takes == real.takes and model.spray != real.spray
 }
 

@@ -35,12 +35,13 @@ fn model_height(studio: Sketch, still: Sketch) -> F64? {
 }
 
 test "a model is unmasked at its real size and its real speed" {
-  // This one is the lighthouse at 1:16, where things happen four times as fast.
+  // This one is the lighthouse at 1:16, where things happen four times as fast as in life. Its film
+  // was slowed twice, so that's twice as fast as on the screen.
   var now = after_calls(3)
   now.run(0.5)
   made = now.projector.film
   expect made.scene.tint == :night
-  expect model_height(Feed.second.sketch(now), picture.still(made, 2.0))
+  expect model_height(Feed.second.sketch(now), picture.still(made, 1.0))
     == made.scene.blocking.shot.height / 16.0
 
   // And this is the viaduct at 1:25.
