@@ -70,6 +70,10 @@ reload starts the show over.
 - Tested: that an answer is taken once its reel has run for half a second, the number of stars, the
   gravity in the credits, the other figures that the page reports, and the controls.
 
+**The page fits its window.**
+- Tested, in Chromium, for one show: at each kind of stage, in windows from 320 to 1,920 pixels
+  wide, no control, caption or picture is off to one side or on top of another.
+
 The proofs about the game assume that making a film finishes, and those about the page rely on
 Stet's model of pages. That a reel's speed is between a third of life's and three times it,
 which the proof about the iris needs, is checked whenever a film is made, and tested for every pace.

@@ -32,7 +32,7 @@ h1 { color: var(--gold); font-size: 1rem; letter-spacing: 0.12em; text-transform
 
 .tools { display: flex; gap: 0.25rem }
 
-.progress { display: flex; align-items: center; gap: 0.75rem }
+.progress { display: flex; align-items: center; gap: 0.75rem; min-width: 0 }
 .progress p {
   min-width: 6rem;
   color: var(--faded);
@@ -114,15 +114,19 @@ h1 { color: var(--gold); font-size: 1rem; letter-spacing: 0.12em; text-transform
   background: radial-gradient(ellipse at center, transparent 60%, #0006);
 }
 
+/* A long caption grows upward, so that screens stay level with each other. */
 figcaption {
   display: flex;
-  justify-content: center;
+  flex-wrap: wrap;
+  place-content: flex-end center;
   gap: 0 0.75rem;
   height: 2rem;
   margin: 0;
+  padding-bottom: 0.6em;
   color: var(--faded);
   font-size: 1rem;
-  white-space: nowrap;
+  line-height: 1.15;
+  text-align: center;
 }
 
 figcaption strong { color: var(--cream) }
@@ -232,8 +236,8 @@ dialog.help strong { color: var(--gold) }
   .desk { grid-template-columns: 8rem minmax(0, 1fr) 10rem; column-gap: 1rem }
 }
 
-/* On an upright phone or tablet, the screens are stacked, and so is the desk. */
-@media (max-width: 60rem) and (orientation: portrait) {
+/* In an upright or narrow window, the screens are stacked, and so is the desk. */
+@media (max-width: 60rem) and (orientation: portrait), (max-width: 42rem) and (height > 30rem) {
   .house > main { grid-template-rows: 1fr auto }
 
   .stage {
@@ -248,21 +252,26 @@ dialog.help strong { color: var(--gold) }
   .stage > article.intertitle { width: min(94vw, 30rem); aspect-ratio: auto; margin: 0 }
   .intertitle { padding-block: 1.4rem }
   .stage::after { height: 2.25rem }
+  .stage figcaption { height: auto }
 
-  .desk { grid-template-columns: 7rem minmax(0, 1fr); padding: 0.5rem 0.75rem 0.75rem }
+  .desk { grid-template-columns: minmax(0, 7rem) 1fr; padding: 0.5rem 0.75rem 0.75rem }
   .pedals, .report { order: -1; grid-column: 1 / -1; text-align: center }
   .report .row { justify-content: center }
   .verdicts { grid-template-columns: 1fr 1fr }
 }
 
-@media (max-width: 34rem) {
-  :root { --font-size: 15px }
+/* On a phone, either way up, the header's buttons lose their words and the strip of film shrinks. */
+@media (max-width: 34rem), (max-height: 30rem) and (orientation: landscape) {
   .house > header { padding-inline: 0.75rem }
   .tools span { position: absolute; width: 1px; overflow: hidden; clip-path: inset(50%) }
   .progress { gap: 0.5rem }
-  .progress p { flex: none; min-width: 0 }
+  .progress :is(p, .total) { flex: none; min-width: 0 }
   .progress ol { flex: 0 1 19rem; min-width: 0; gap: 2px }
-  .progress li { flex: 1; width: auto }
+  .progress li { flex: 1; width: auto; min-width: 0 }
+}
+
+@media (max-width: 34rem) {
+  :root { --font-size: 15px }
   figcaption { height: 1.6rem; font-size: 0.85rem }
   .intertitle h2 { font-size: 8.5cqw }
   .intertitle p { font-size: 4cqw }
@@ -274,14 +283,18 @@ dialog.help strong { color: var(--gold) }
 @media (max-height: 30rem) and (orientation: landscape) {
   :root { --font-size: 14px }
   .house > header { flex-wrap: nowrap }
-  .progress { order: 0; width: auto }
-  .tools span { position: absolute; width: 1px; overflow: hidden; clip-path: inset(50%) }
+  .progress { order: 0; flex: 1 }
   .rider { display: none }
   .house > main { grid-template: minmax(14rem, 1fr) / minmax(0, 1fr) 19rem }
   .desk { grid-template-columns: minmax(0, 1fr); align-content: center; padding-inline: 0.75rem }
-  .stage { gap: 0.75rem }
+  .stage { gap: min(0.75rem, 2%) }
   figcaption { height: 1.5rem; font-size: 0.8rem }
   .stage > .intertitle { aspect-ratio: 1; margin-top: 0 }
   .intertitle p, .credits dl { font-size: 4.8cqw }
   .intertitle .billing { font-size: 3.6cqw }
+}
+
+/* On the smallest of those, the strip of film has no room beside the title. */
+@media (max-height: 30rem) and (orientation: landscape) and (max-width: 39rem) {
+  .progress ol { display: none }
 }

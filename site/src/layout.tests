@@ -24,7 +24,7 @@ test "both verdicts are in reach on a small phone that's held upright" {
 // Phones, tablets and desktops, with some on either side of each size at which the layout changes.
 const windows = [
   (320, 568), (360, 700), (544, 800), (545, 800), (768, 1024), (961, 1200), (480, 320), (568, 320),
-  (667, 375), (740, 360), (844, 390), (1000, 300), (500, 490), (700, 520), (1089, 620),
+  (667, 375), (740, 360), (844, 390), (1000, 300), (500, 490), (672, 490), (673, 490), (1089, 620),
   (1920, 1080),
 ]
 
