@@ -43,7 +43,7 @@ reload starts the show over.
   swing. The door or person is drawn at its stated height, under a tag that says so. A well slowed
   model's drops are fat, and real spray is fine.
 - Tested, in Chromium, for the twelve reels of one show: the canvas matches that picture at sample
-  points, and the caption has the stated height.
+  points, and the caption has the stated height. In two of them, the tag reads the right way round.
 
 **Reels start too fast and too slow in equal numbers.**
 - Proved, of every playbill: three speed reels start too fast and three too slow, by amounts that
@@ -78,7 +78,7 @@ The proofs about the game assume that making a film finishes, and those about th
 Stet's model of pages. That a reel's speed is between a third of life's and three times it,
 which the proof about the iris needs, is checked whenever a film is made, and tested for every pace.
 
-Nothing checks which way round the canvas's lettering is, or what the style sheet lays over the
+No test checks the audience's heads and the shaded corners, which the style sheet lays over the
 picture. Nobody has listened to the pianist. The tests check only some of its notes, and that it
 runs.
 

@@ -118,6 +118,44 @@ test "each trick reel's canvas shows its sketch, with the fat drops of a tiny mo
   }
 }
 
+// For each column of a tag, whether it has lettering between these heights above its middle.
+fn inked_columns(tab: BrowserTab, tag: Point, low: F64, high: F64) -> List<Bool> {
+  grid(point(-0.065, 0.0), point(0.065, 0.0), 72, 1).map(at => {
+    column = grid(tag + point(at.x, low), tag + point(at.x, high), 1, 3)
+    tones_on(tab, screen, column).any(tone => (tone else 0.0) > 50.0)
+  })
+}
+
+// The most blank columns that lie between two inked ones.
+fn widest_gap(columns: [Bool]) -> Int {
+  var widest = 0, last_inked: Int? = none
+  for at, is_inked in columns {
+    if not is_inked { continue }
+    widest = max(widest, at - (last_inked else at) - 1)
+    last_inked = at
+  }
+
+  widest
+}
+
+// In any typeface, "2.10 m" has its space on the right, and its point on the left and low down.
+test "a tag reads the right way round and the right way up, even in a mirrored scene" {
+  set_time_limit(120s)
+  (tab, reels) = (open_show(7), openings(7)[..2])
+  expect reels.map(now => now.projector.film.scene.is_mirrored) == [false, true]
+  choose(tab, "Start the show")
+  for now in reels {
+    yardstick = now.projector.film.scene.blocking.yardstick
+    tag = in_picture(now, yardstick.foot) + point(0.0, yardstick.height() * meter(now) + 0.05)
+    (low, high) = (inked_columns(tab, tag, -0.013, -0.007), inked_columns(tab, tag, -0.003, 0.012))
+    either = List.filled_by(72, at => low[at] or high[at])
+    expect widest_gap(either[..36]) < widest_gap(either[36..])
+    expect widest_gap(low[..36]) < widest_gap(high[..36])
+    choose(tab, "That looks natural")
+    choose(tab, "Next")
+  }
+}
+
 // Show 7's first reel opens at 0.65 times life, and is at 1.3 times once it's pedaled.
 test "the rider's legs turn at the pace, and not at the film's speed" {
   tab = open_show(7)
