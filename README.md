@@ -23,8 +23,9 @@ reload starts the show over.
 
 **Each scene is computed once, and pedaling changes only its playback rate.**
 - Proved: pedaling leaves the film, the place in it and the answers as they were. Neither pedaling
-  nor the page's clock shoots a film. A step of the show shoots at most one, and none unless the
-  stage changes. A reel keeps its own film while it's on, and the second screen has the very same.
+  nor the page's clock shoots a film. Opening a show shoots at most one, and so does moving on,
+  but only if the stage changes. A reel keeps its own film while it's on. The second screen has the
+  very same, and stays at the true pace, or geared to undo the studio's slowing.
 - Checked by the compiler, for the whole page: falls, swings and splashes are worked out only as a
   film is shot, and only ui/game.stet can have one shot, by opening a show or moving it on.
 - Tested: the film advances at the rate that's pedaled, through whole shows that are compared with a
@@ -35,8 +36,8 @@ reload starts the show over.
 - Proved, of the plan for every scene: it has a door or a person of stated height, at least a tenth
   as tall as the picture, and in it from foot to top. It also has either a fall through at least a
   quarter of the picture, which starts and lands in view, or a swing across at least a tenth of it.
-- Proved, of the film: that fall or swing has a pose in every frame. If it's a fall, it starts and
-  lands while the iris is fully open, and the crop at the waterline keeps all that's above it.
+- Proved, of the film: that fall or swing has a pose in every frame. If it's a fall, it's due to
+  start and land while the iris is fully open, and the crop at the waterline keeps all that's above.
 - The proofs stop there. They don't say where a pose is, or what's drawn at it or over it.
 - Tested, on the picture that's judged, for every reel of generated shows: each prop is where
   9.81 m/s² puts it, and stands out from what's behind, at three or four moments of its fall or
@@ -65,8 +66,8 @@ reload starts the show over.
 
 **The score is fair.**
 - Proved: each reel is answered once and in order, with the pace or the verdict that the game was
-  given, and moving on changes no answer. A closer guess never earns fewer stars, and not pedaling
-  earns none.
+  given, and moving on changes no answer. An answered reel can always be left, once it has
+  settled. A closer guess never earns fewer stars, and not pedaling earns none.
 - Tested: that an answer is taken once its reel has run for half a second, the number of stars, the
   gravity in the credits, the other figures that the page reports, and the controls.
 

@@ -33,6 +33,14 @@ pub type Cinema {
     :unmasking(call) => plays_trick_reel(@projector, call.reel)
     :title | :intermission | :credits => true
   }
+  // The second screen keeps to the true pace, or undoes the studio's slowing.
+  claim match (@show.stage, @alongside) {
+    (:comparing(guess), some(other)) => other.pace == guess.reel.true_pace and other.gearing == 1
+    (:unmasking(call), some(other)) => {
+      other.pace == pace.opening and other.gearing == call.reel.build.slowdown()
+    }
+    else => true
+  }
 
 spec fn plays_speed_reel(projector: Projector, reel: SpeedReel) -> Bool {
   made = studio.make_film(reel.setting, reel.seed, speed: reel.opening_speed())
@@ -106,6 +114,10 @@ spec fn playhead_after(cinema: Cinema, seconds: F64) -> F64 {
 // Moves on from a stage that isn't waiting for an answer. Only this puts a new film in.
 pub fn Cinema.go_on(edit self) {
   claim if old @show.stage is :pedaling(_) | :judging(_) { identical(self, old self) }
+  claim if old @is_settled() and old @show.stage is not :pedaling(_) | :judging(_) | :credits {
+    @show.stage != old @show.stage
+  }
+
   claim film.shoot.calls.size <= 1
   claim if @show.stage == old @show.stage { film.shoot never called }
   claim @show.playbill == old @show.playbill
@@ -146,9 +158,6 @@ pub fn Cinema.guess(edit self) {
   claim if old @is_settled() and old @show.stage is :pedaling(reel) {
     @show.stage == :comparing(marks.Guess { reel, pace: @projector.pace })
       and @projector.pace == old @projector.pace
-      and @alongside is some(other)
-      and other.gearing == 1
-      and other.pace == reel.true_pace
   } else {
     identical(self, old self)
   }
@@ -168,9 +177,6 @@ pub fn Cinema.call(edit self, verdict: Verdict) {
   claim identical(@projector.film, old @projector.film)
   claim if old @is_settled() and old @show.stage is :judging(reel) {
     @show.stage == :unmasking(marks.Call { reel, verdict })
-      and @alongside is some(other)
-      and other.gearing == reel.build.slowdown()
-      and other.pace == pace.opening
   } else {
     identical(self, old self)
   }
