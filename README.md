@@ -19,6 +19,15 @@ reload starts the show over.
     stet prove
     stet release        # writes the site to site/dist
 
+## Open questions
+
+- Should earlier answers tell a later one? The speed reels start wrong in opposite pairs, so that
+  their starts can't tilt the gravity in the credits. A player who notes each true speed can
+  therefore work out the sixth exactly, and sometimes earlier ones. Drawing the amounts separately
+  would leave only the direction to be counted, which equal numbers can't hide, but would tilt the
+  credits a little. Likewise, just three trick reels are models, so the last can be counted.
+- Should a reload keep a show that's under way? It starts over, and its answers are lost.
+
 ## The rules, and how each is checked
 
 **Each scene is computed once, and pedaling changes only its playback rate.**
@@ -59,6 +68,8 @@ reload starts the show over.
   changes neither the scenery nor the cues, and a well slowed model's film differs from the real
   thing's only in its water.
 - Tested, for generated reels and paces: props are let go at the same moments whatever the answer.
+- How fast props roll along a ledge, and so how far apart they are, still goes with the film's
+  speed. That's the sideways part of their fall.
 - Checked by the compiler: the rider and the pianist read nothing from ui/game.stet but the pace.
 - Tested, for one show: the words and controls are the same for each of an act's reels, even at the
   true pace, but for its title, its yardstick and the progress so far. The rider's legs turn at the
