@@ -11,22 +11,13 @@ A show has twelve short reels, which are generated afresh each time.
    back to show the set, at the speed that things really happened there.
 3. **The credits** state the gravity that you seem to believe in.
 
-An address such as `/?show=7` opens the same reels for everyone. Only your best score is saved, so a
-reload starts the show over.
+An address such as `/?show=7` opens the same reels for everyone. Only your best score is saved. A
+reload starts the show over, and its answers are lost.
 
     stet run --watch    # serves it at http://127.0.0.1:8080, and needs Node 22.15 or later
     stet test           # the page's tests need Chromium
     stet prove
     stet release        # writes the site to site/dist
-
-## Open questions
-
-- Should earlier answers tell a later one? The speed reels start wrong in opposite pairs, so that
-  their starts can't tilt the gravity in the credits. A player who notes each true speed can
-  therefore work out the sixth exactly, and sometimes earlier ones. Drawing the amounts separately
-  would leave only the direction to be counted, which equal numbers can't hide, but would tilt the
-  credits a little. Likewise, just three trick reels are models, so the last can be counted.
-- Should a reload keep a show that's under way? It starts over, and its answers are lost.
 
 ## The rules, and how each is checked
 
@@ -100,6 +91,15 @@ runs.
   film walks, for the same reason.
 - Every film lasts 9 seconds at 60 rpm, and a setting's props are always let go on the same cues. A
   reel is too fast or too slow because of how it was shot, as with a camera that's cranked by hand.
+- Until half a second before its cue, counted at 60 rpm, a prop is in the same place and turned the
+  same way whatever the reel's answer. The last half second belongs to the fall.
+- Each speed reel starts 9 to 24 notches from its true pace, and 24 notches double the speed. Each
+  distance is drawn evenly and on its own, so two reels may share one. The starts needn't cancel
+  out, and may tilt the gravity in the credits a little.
+- Three speed reels start too fast, and three trick reels are models. So a player who counts knows
+  the last speed reel's direction and the last trick reel's answer, and sometimes earlier ones.
+- The audience's heads may cover only the ground, which is the picture's lowest eighth. The shaded
+  corners may darken no part of the picture by more than half.
 - A guess within about 6% earns three stars, within about 15% two, and within about 25% one. A
   right call earns two.
 - A film at twice its speed shows four times the gravity. The credits give the geometric mean over
