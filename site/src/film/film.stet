@@ -64,6 +64,25 @@ pub fn shoot(take scene: Scene, speed: Speed, scale: Int, seed: Int) -> Film {
   Film { scene, takes, spray, foam }
 }
 
+// Until half a second before its cue, a prop is in the same place in each frame, and turned the
+// same way, at whatever speed and scale its scene is shot.
+pub proof fn waiting_props_tell_nothing(scene: Scene, speed: Speed, scale: Int, seed: Int) {
+  claim if shoot(scene, 1.0, 1, seed) returns real
+      and shoot(scene, speed, scale, seed) returns other {
+    other.takes.size == real.takes.size
+      and every at, each in real.takes { waits_alike(each, other.takes[at]) }
+  }
+}
+
+spec fn waits_alike(one: Take, other: Take) -> Bool {
+  identical(one.stunt, other.stunt)
+    and if one.stunt is :fall(fall) {
+      every frame, pose in one.track.poses {
+        if F64(frame) / 60.0 <= fall.start - 0.5 { identical(other.track.poses[frame], pose) }
+      }
+    }
+}
+
 fn follow(stunt: Stunt, speed: Speed) -> Track {
   match stunt {
     :fall(fall) => Track {
