@@ -59,8 +59,12 @@ reload starts the show over, and its answers are lost.
   changes neither the scenery nor the cues, and a well slowed model's film differs from the real
   thing's only in its water.
 - Tested, for generated reels and paces: props are let go at the same moments whatever the answer.
-- How fast props roll along a ledge, and so how far apart they are, still goes with the film's
-  speed. That's the sideways part of their fall.
+- Proved, of the film: in each frame until half a second before its cue, counted at 60 rpm, a prop
+  is in the same place and turned the same way at any speed and scale. The last half second belongs
+  to the fall, so the moment in it at which a prop sets off does go with the film's speed.
+- Tested, for generated reels: the same holds between frames, and the whole first picture is the
+  same. A waiting prop has its ledge under it, and never jumps, rolls backward or touches another.
+  It then only gathers speed up to the brink, in the same way for any reel at its true pace.
 - Checked by the compiler: the rider and the pianist read nothing from ui/game.stet but the pace.
 - Tested, for one show: the words and controls are the same for each of an act's reels, even at the
   true pace, but for its title, its yardstick and the progress so far. The rider's legs turn at the
@@ -91,8 +95,8 @@ runs.
   film walks, for the same reason.
 - Every film lasts 9 seconds at 60 rpm, and a setting's props are always let go on the same cues. A
   reel is too fast or too slow because of how it was shot, as with a camera that's cranked by hand.
-- Until half a second before its cue, counted at 60 rpm, a prop is in the same place and turned the
-  same way whatever the reel's answer. The last half second belongs to the fall.
+- Props wait in line on their ledge, and move up a place when one goes. Each sets off from rest, in
+  the last half second before its cue.
 - Each speed reel starts 9 to 24 notches from its true pace, and 24 notches double the speed. Each
   distance is drawn evenly and on its own, so two reels may share one. The starts needn't cancel
   out, and may tilt the gravity in the credits a little.
@@ -117,7 +121,7 @@ It's all in site/src.
 | Where | What |
 |-|-|
 | rules/ | the playbill, the order of a show, stars and gravity |
-| film/ | falls, swings and splashes, what makes a scene fair, and the projector |
+| film/ | falls, swings and splashes, waiting props, what makes a scene fair, and the projector |
 | sets/ | the eight settings, each of which stages a scene from a seed |
 | art/ | drawings, as plain lists of shapes |
 | cinema.stet | the whole game as one value |

@@ -6,6 +6,7 @@
 import random { Rng }
 import ../rules/reels { Speed }
 import ./point { Point, point }
+import ./queue
 import ./scene { Scene }
 import ./splash { Drop, Fleck }
 import ./stunts { Fall, Pose, Prop, Stunt }
@@ -60,7 +61,7 @@ pub fn shoot(take scene: Scene, speed: Speed, scale: Int, seed: Int) -> Film {
     }
   }
 
-  takes = scene.stunts().map(stunt => Take { stunt, track: follow(stunt, speed) })
+  takes = scene.stunts().map(stunt => Take { stunt, track: follow(stunt, scene, speed) })
   Film { scene, takes, spray, foam }
 }
 
@@ -71,6 +72,13 @@ pub proof fn waiting_props_tell_nothing(scene: Scene, speed: Speed, scale: Int, 
       and shoot(scene, speed, scale, seed) returns other {
     other.takes.size == real.takes.size
       and every at, each in real.takes { waits_alike(each, other.takes[at]) }
+  }
+
+  prove every stunt in scene.stunts() {
+    waits_alike(
+      Take { stunt, track: follow(stunt, scene, 1.0) },
+      Take { stunt, track: follow(stunt, scene, speed) },
+    )
   }
 }
 
@@ -83,14 +91,12 @@ spec fn waits_alike(one: Take, other: Take) -> Bool {
     }
 }
 
-fn follow(stunt: Stunt, speed: Speed) -> Track {
+fn follow(stunt: Stunt, scene: Scene, speed: Speed) -> Track {
   match stunt {
-    :fall(fall) => Track {
-      radius: fall.radius,
-      poses: List.filled_by(
-        frame_count,
-        frame => fall.pose_at(speed * (time_of(frame) - fall.start)),
-      ),
+    :fall(fall) => {
+      cues = queue.cues_up_to(fall, scene.stunts())
+      poses = List.filled_by(frame_count, frame => queue.pose_at(fall, cues, speed, time_of(frame)))
+      Track { radius: fall.radius, poses }
     }
     :swing(swing) => Track {
       radius: swing.radius,

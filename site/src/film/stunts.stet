@@ -23,7 +23,7 @@ pub data Pose { center: Point, turn: F64 = 0.0 }
 
 pub type Stunt = fall(Fall) | swing(Swing)
 
-// A prop travels along a ledge, leaves it at `from`, and comes down at `to`. Both points are the
+// A prop sets off along a ledge, leaves it at `from`, and comes down at `to`. Both points are the
 // prop's center. `start` is when it leaves, in the film's seconds, so that cue comes at the same
 // moment whatever the film's speed.
 pub data Fall {
@@ -34,6 +34,11 @@ pub data Fall {
   start: F64,
   is_into_water: Bool = false,
 }
+
+// A prop sets off from rest this long before it leaves its ledge, and gathers speed evenly. Even in
+// the slowest film, that takes under half a second. So it waits just short of `from`, and its ledge
+// has to reach that far.
+pub const run_up_time = 0.16
 
 // Below this speed, a prop stays on the ground.
 const weakest_bounce = 0.25
@@ -60,14 +65,20 @@ pub fn Fall.surface(self) -> F64 { @to.y - @radius }
 // The same fall, made by another prop that follows this one along the ledge.
 pub fn Fall.later(self, seconds: F64) -> Fall { Fall { ..self, start: @start + seconds } }
 
-// `time` counts from when the prop leaves its ledge, and is negative before that.
-pub fn Fall.pose_at(self, time: F64) -> Pose {
-  center = point(@x_at(time), @y_at(time))
+// `time` counts from when the prop leaves its ledge, and is negative before that. One that's still
+// in line is `behind` meters farther from the brink.
+pub fn Fall.pose_at(self, time: F64, behind: F64 = 0.0) -> Pose {
+  center = point(@x_at(time) - behind.copysign(@to.x - @from.x), @y_at(time))
   Pose { center, turn: if @prop.is_round { -center.x / @radius } else { @tumble_at(time) } }
 }
 
 fn Fall.x_at(self, time: F64) -> F64 {
   drift = (@to.x - @from.x) / @duration()
+  if time < 0.0 {
+    early = min(-time, run_up_time)
+    return @from.x - drift * early * (1.0 - early / (2.0 * run_up_time))
+  }
+
   since_landing = time - @duration()
   if since_landing <= 0.0 { return @to.x + drift * since_landing }
 

@@ -7,8 +7,12 @@ const ball = Fall {
   start: 1.0,
 }
 
-test "a prop keeps to its ledge, and then falls a quarter of the way in half the time" {
-  expect ball.pose_at(-0.5).center.y == 5.005 and ball.pose_at(-0.5).center.x.is_near(-1.0, 1e-9)
+// It leaves at 2 m/s, and so averages 1 m/s in the 0.16 s before that.
+test "a prop sets off from rest, and then falls a quarter of the way in half the time" {
+  for (time, x) in [(-0.5, -0.16), (-0.16, -0.16), (-0.08, -0.12), (0.0, 0.0)] {
+    expect ball.pose_at(time).center.y == 5.005 and ball.pose_at(time).center.x.is_near(x, 1e-9)
+  }
+
   expect ball.pose_at(0.5).center.y.is_near(3.77875, 1e-9)
   expect ball.pose_at(1.0).center.y.is_near(0.1, 1e-6)
   expect ball.pose_at(1.0).center.x.is_near(2.0, 1e-6)

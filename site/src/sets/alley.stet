@@ -8,7 +8,7 @@ import ../film/point { point }
 import ../film/scene { Scene, vary }
 import ../film/stunts { Fall }
 
-const balcony_edge = -2.0
+const balcony_edge = -1.96
 const ball_radius = 0.16
 
 pub fn stage(edit rng: Rng) -> Scene {
@@ -23,7 +23,7 @@ pub fn stage(edit rng: Rng) -> Scene {
   ball = Fall {
     prop: :ball,
     radius: ball_radius,
-    from: point(balcony_edge + 0.1, balcony + ball_radius),
+    from: point(balcony_edge + 0.06, balcony + ball_radius),
     to: point(vary(edit rng, -1.1, -0.9), ball_radius),
     start: 0.9,
   }

@@ -72,7 +72,7 @@ fn tower(edit it: Sketch, edit rng: Rng) {
   scenery.brick_wall(edit it, -3.9, 1.9, 13.4, 80, edit rng)
   for x in [-3.9, 1.5] { it.box(x, 0.0, 0.4, 13.4, 60) }
   it.polygon([(-4.4, 13.4), (2.4, 13.4), (-1.0, 17.5)], 22)
-  it.box(-4.6, ledge_height - 0.3, 7.2, 0.3, 34)
+  it.box(-4.6, ledge_height - 0.3, 7.25, 0.3, 34)
 
   it.disc(-1.0, clock_height, 1.9, 12)
   it.disc(-1.0, clock_height, 1.7, 98)

@@ -8,7 +8,7 @@ import ../film/point { point }
 import ../film/scene { Scene, vary }
 import ../film/stunts { Fall, Swing }
 
-const pier_edge = -2.0
+const pier_edge = -1.83
 const barrel_radius = 0.42
 const derrick_tip = point(2.2, 8.3)
 
@@ -24,7 +24,7 @@ pub fn stage(edit rng: Rng) -> Scene {
   barrel = Fall {
     prop: :barrel,
     radius: barrel_radius,
-    from: point(pier_edge + 0.25, pier + barrel_radius),
+    from: point(pier_edge + 0.08, pier + barrel_radius),
     to: point(vary(edit rng, -0.6, -0.1), barrel_radius),
     start: 0.9,
     is_into_water: true,

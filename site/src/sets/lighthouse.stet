@@ -8,7 +8,7 @@ import ../film/point { point }
 import ../film/scene { Scene, vary }
 import ../film/stunts { Fall }
 
-const cliff_edge = -1.6
+const cliff_edge = -1.4
 const tower_x = -5.6
 
 pub fn stage(edit rng: Rng) -> Scene {
@@ -24,7 +24,7 @@ pub fn stage(edit rng: Rng) -> Scene {
   boulder = Fall {
     prop: :boulder,
     radius,
-    from: point(cliff_edge + 0.3, cliff + radius),
+    from: point(cliff_edge + 0.1, cliff + radius),
     to: point(vary(edit rng, 0.4, 1.0), radius),
     start: 0.9,
     is_into_water: true,

@@ -8,7 +8,7 @@ import ../film/point { point }
 import ../film/scene { Scene, vary }
 import ../film/stunts { Fall }
 
-const brink = -1.5
+const brink = -1.28
 const barrel_radius = 0.45
 const arch_width = 4.2
 
@@ -24,7 +24,7 @@ pub fn stage(edit rng: Rng) -> Scene {
   barrel = Fall {
     prop: :barrel,
     radius: barrel_radius,
-    from: point(brink + 0.3, deck + barrel_radius),
+    from: point(brink + 0.08, deck + barrel_radius),
     to: point(vary(edit rng, 0.4, 1.0), barrel_radius),
     start: 0.7,
     is_into_water: true,
