@@ -47,10 +47,13 @@ reload starts the show over, and its answers are lost.
   points, and the caption has the stated height. In two of them, the tag reads the right way round.
 
 **Reels start too fast and too slow in equal numbers.**
-- Proved, of every playbill: three speed reels start too fast and three too slow, by amounts that
-  cancel out. One trick reel runs too fast and one too slow, and just three are full size. Each reel
-  opens at the middle pace, with a film that was asked for at the speed that the playbill says.
+- Proved, of every playbill: three speed reels start too fast and three too slow, by 9 to 24
+  notches, and each can be overshot by enough to lose a star. One trick reel runs too fast and one
+  too slow, and just three are full size. Each reel opens at the middle pace, with a film that was
+  asked for at the speed that the playbill says.
 - Tested: that things move at that speed in the film, and that the true pace makes it life's.
+- Tested, over hundreds of shows: the distances come up evenly, and none tells another. Knowing just
+  the direction, and going a fixed distance, averages under 12.5 of 18 stars.
 
 **Nothing around the film gives an answer away before it's in.**
 - Proved: until then there's no second projector, the set isn't drawn, and the picture depends only

@@ -14,11 +14,12 @@ with test_tabs
 
 const screen = ".screen canvas"
 
-// A canvas blends the pixels at an edge, so only those inside an even patch can be compared.
+// A canvas blends the pixels at an edge, so only those inside an even patch can be compared. The
+// grid is slanted, or a hairline between two ripples could slip between its rows.
 fn is_even(sketch: Sketch, at: Point, pixel: F64) -> Bool {
   middle = paint_at(sketch, at)?.tone else -100.0
-  grid(at - point(1.5, 1.5) * pixel, at + point(1.5, 1.5) * pixel, 7, 7).all(near => {
-    paint = paint_at(sketch, near)
+  grid(point(-1.5, -1.5), point(1.5, 1.5), 7, 7).all(offset => {
+    paint = paint_at(sketch, at + (offset + point(-offset.y, offset.x) / 7.0) * pixel)
     paint?.words is none and (paint?.tone else -100.0).is_near(middle, 1.0)
   })
 }
@@ -75,7 +76,7 @@ fn expect_reel_shown(tab: BrowserTab, edit now: Cinema) {
 
   (foot, height) =
     (in_picture(now, blocking.yardstick.foot), blocking.yardstick.height() * meter(now))
-  figure = grid(foot - point(0.1 * height, 0.0), foot + point(0.1, 1.0) * height, 3, 12)
+  figure = grid(foot - point(0.1 * height, 0.0), foot + point(0.1, 1.0) * height, 2, 18)
   expect_shown(tab, screen, sketch, figure, 5)
 
   // The tag is dark, so whatever is light across its middle is its lettering.
@@ -105,9 +106,9 @@ test "each trick reel's canvas shows its sketch, with the fat drops of a tiny mo
     var now = copy opening
     expect_reel_shown(tab, edit now)
 
-    // The last is the viaduct at 1:25, whose first barrel is in the water by 2.1 seconds.
-    if at == 5 {
-      play_to(edit now, 2.5)
+    // The third is the harbor at 1:25, whose first barrel is in the water by 1.9 seconds.
+    if at == 2 {
+      play_to(edit now, 2.25)
       drops = now.projector.film.spray.filter_map(drop => drop.pose_at(now.projector.playhead))
       rims = drops.map(drop => in_picture(now, drop.center + point(0.04, 0.0)))
       expect_shown(tab, screen, Feed.first.sketch(now), rims, 3)
@@ -156,7 +157,7 @@ test "a tag reads the right way round and the right way up, even in a mirrored s
   }
 }
 
-// Show 7's first reel opens at 0.65 times life, and is at 1.3 times once it's pedaled.
+// Show 7's first reel opens at 1.6 times life, and is at 3.3 times once it's pedaled.
 test "the rider's legs turn at the pace, and not at the film's speed" {
   tab = open_show(7)
   legs = around(point(-0.25, -0.15), 0.2, 12)

@@ -76,6 +76,18 @@ test "the gravity that's reported is the gravity on the screen" {
   expect (2.0 * (top - height_on_screen(cinema))).is_near(gravity.at_speed(0.5), 0.001)
 }
 
+test "at its true pace, even the farthest reel's props fall at 9.81 m/s²" {
+  reel = SpeedReel { setting: each(:warehouse, :alley, :harbor), seed: 1, true_pace: each(-24, 24) }
+  var projector = thread_speed_reel(reel)
+  lead = copy projector.film.takes[0]
+  :fall(fall) = lead.stunt else panic("these settings lead with a fall")
+  _ = projector.run(fall.start)
+  projector.pedal(reel.true_pace)
+  _ = projector.run(0.5)
+  pose = lead.track.pose_at(projector.playhead) else panic("it's always there")
+  expect (8.0 * (fall.from.y - pose.center.y)).is_near(9.81, 0.001)
+}
+
 test "the true speed plays alongside a guess, and the two keep starting together" {
   var cinema = Cinema(2)
   go_on(edit cinema)

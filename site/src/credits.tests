@@ -8,24 +8,24 @@ fn column(tab: BrowserTab, number: Int) -> List<Text> {
   tab.texts(css("tbody tr > :nth-child({number})"))
 }
 
-// Show 7's true paces are 15, 11, -12, -11, -15 and 12, so these are off by 4, 2, 8, 3, 5 and 2.
-// That's 4 on average, and 9.81 × 2^(2 × 4 / 24) = 12.4. Its third, fifth and sixth trick reels are
-// the models.
+// Show 7's true paces are -17, -9, -15, 11, 22 and 10, so these are off by 4, 2, 8, 3, 5 and 2.
+// That's 4 on average, and 9.81 × 2^(2 × 4 / 24) = 12.4. Its third, fourth and fifth trick reels
+// are the models.
 test "the credits state the gravity that the guesses point to, and list each reel" {
   set_time_limit(120s)
   tab = open_show(7)
-  play_first_act(tab, [19, 13, -4, -8, -10, 14])
-  play_second_act(tab, ["A model", "Full size", "A model", "A model", "A model", "Full size"])
+  play_first_act(tab, [-13, -7, -7, 14, 27, 12])
+  play_second_act(tab, ["A model", "Full size", "Full size", "A model", "A model", "A model"])
   expect tab.texts(css(".credits h2")) == ["12.4 m/s²"]
   expect tab.is_visible("You'd feel most at home on Neptune.")
   expect tab.texts(css(".credits dd")) == ["9.8 m/s²", "11.0 to 15.6 m/s²", "1 of 3"]
   expect tab.is_visible("19 stars out of 30")
 
   tab.click("Reel by reel")
-  expect column(tab, 5) == ["2", "3", "1", "2", "2", "3", "0", "2", "2", "0", "2", "0"]
+  expect column(tab, 5) == ["2", "3", "1", "2", "2", "3", "0", "2", "0", "2", "2", "0"]
   (films, truths, answers) = (column(tab, 2), column(tab, 3), column(tab, 4))
-  expect (films[2], truths[2], answers[2]) == ("This Side Up", "42 rpm", "53 rpm, 26% too fast")
-  expect (truths[11], answers[11]) == ("1:25 model, slowed 5×", "Full size")
+  expect (films[2], truths[2], answers[2]) == ("This Side Up", "39 rpm", "49 rpm, 26% too fast")
+  expect (truths[8], answers[8]) == ("1:25 model, slowed 5×", "Full size")
   tab.click("Close")
 
   tab.click("Challenge a friend")
@@ -51,15 +51,16 @@ test "the credits state the gravity that the guesses point to, and list each ree
   expect number != 7 and column(tab, 2) == titles.map(title => copy title)
 }
 
+// The true paces add up to 2, which leaves the films a third of a notch too slow on average.
 test "someone who never pedals earns nothing for it, and keeps an earlier best" {
   set_time_limit(120s)
   tab = open_show(7)
   tab.store(:local, "most-stars", "21")
   play_first_act(tab, [0, 0, 0, 0, 0, 0])
   play_second_act(tab, ["A model", "A model", "A model", "A model", "A model", "A model"])
-  expect tab.texts(css(".credits h2")) == ["9.8 m/s²"]
+  expect tab.texts(css(".credits h2")) == ["9.6 m/s²"]
   expect tab.is_visible("That's nearest to Earth, but you never settled.")
-  expect tab.texts(css(".credits dd")) == ["9.8 m/s²", "4.1 to 23.3 m/s²", "0 of 3"]
+  expect tab.texts(css(".credits dd")) == ["9.8 m/s²", "2.8 to 26.2 m/s²", "0 of 3"]
   expect tab.is_visible("6 stars out of 30") and tab.is_visible("Your best is 21.")
   expect tab.stored(:local, "most-stars") == "21"
 }

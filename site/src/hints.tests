@@ -48,7 +48,7 @@ test "every speed reel has the same words and controls, at any pace" {
   var first: List<Look>? = none
   for now in reels {
     :pedaling(reel) = now.show.stage else panic("the first act has speed reels")
-    looks = [15, 11, -12, -11, -15, 12, 0].map(pace => {
+    looks = [-17, -9, -15, 11, 22, 10, 0].map(pace => {
       tab.type("Pace", "{pace}")
       look(tab, now, reel.setting.title)
     })

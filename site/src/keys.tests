@@ -27,7 +27,7 @@ test "Z and X are the pedals, and holding one down isn't pedaling" {
 test "Enter on the slider takes the guess, and holding it goes no further" {
   tab = open_show(7)
   choose(tab, "Start the show")
-  tab.type("Pace", "15")
+  tab.type("Pace", "-17")
   tab.key_down("enter")
   wait(1s)
   tab.key_repeat("enter")

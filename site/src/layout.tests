@@ -54,33 +54,34 @@ fn spills_from_card(tab: BrowserTab) -> Bool {
   })
 }
 
-// Show 7's first and last reels have about the longest captions and reports that there are.
+// Show 7's fourth reel has about the longest caption and report that there are.
 test "every stage of the first act fits in every window" {
   set_time_limit(120s)
   tab = open_show(7)
   expect misfits(tab) == []
-  for button in ["Start the show", "That looks natural"] {
-    choose(tab, button)
-    expect misfits(tab) == []
-  }
-
+  play_first_act(tab, [0, 0, 0])
+  expect misfits(tab) == []
+  choose(tab, "That looks natural")
+  expect misfits(tab) == []
   choose(tab, "Next")
-  play_speed_reels(tab, [0, 0, 0, 0, 0])
+  play_speed_reels(tab, [0, 0])
   expect misfits(tab) == []
 }
 
+// Its third trick reel has the longest report, and its last has the longest caption.
 test "every stage of the second act fits in every window, and so do the credits" {
   set_time_limit(120s)
   tab = open_show(7)
-  play_first_act(tab, [15, 11, -12, -11, -15, 12])
+  play_first_act(tab, [-17, -9, -15, 11, 22, 10])
   choose(tab, "Start part two")
-  for _ in 0..5 {
-    choose(tab, "A model")
+  for at in 0..5 {
+    choose(tab, "Full size")
+    if at == 2 { expect misfits(tab) == [] }
     choose(tab, "Next")
   }
 
   expect misfits(tab) == []
-  for button in ["Full size", "Next"] {
+  for button in ["A model", "Next"] {
     choose(tab, button)
     expect misfits(tab) == []
   }

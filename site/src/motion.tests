@@ -36,18 +36,15 @@ fn expect_fall_in_sight(opening: Cinema, fall: Fall) {
   }
 }
 
-// It's seen at the far side, at the bottom, and back where it began.
+// It's seen at the bottom, at the far side, at the bottom again, and back where it began. The iris
+// may close before that last, on the longest swings in the slowest films.
 fn expect_swing_in_sight(opening: Cinema, swing: Swing) {
-  for (periods, side) in [(0.5, -1.0), (0.75, 0.0), (1.0, 1.0)] {
+  for (periods, side) in [(0.25, 0.0), (0.5, -1.0), (0.75, 0.0), (1.0, 1.0)] {
+    time = periods * swing.period() * life_second(opening)
+    if periods == 1.0 and time > 8.65 { continue }
     x = side * swing.reach
     center = swing.pivot + point(x, -(swing.length * swing.length - x * x).sqrt())
-    expect_in_sight(
-      opening,
-      periods * swing.period() * life_second(opening),
-      swing.prop,
-      swing.radius,
-      center,
-    )
+    expect_in_sight(opening, time, swing.prop, swing.radius, center)
   }
 }
 

@@ -29,7 +29,8 @@ pub fn pose_at(fall: Fall, cues: [F64], speed: Speed, time: F64) -> Pose {
 fn places_back(cues: [F64], time: F64) -> F64 {
   var places = 0.0
   for next in 1..cues.size {
-    to_go = ((cues[next] - lead_in - time) / (cues[next] - lead_in - cues[next - 1])).clamp(0.0, 1.0)
+    to_go =
+      ((cues[next] - lead_in - time) / (cues[next] - lead_in - cues[next - 1])).clamp(0.0, 1.0)
     places += to_go * to_go * (3.0 - 2.0 * to_go)
   }
 

@@ -34,9 +34,9 @@ test "twice too fast and twice too slow cancel out, but aren't steady" {
   expect are_steady(guesses_off_by([20, 6, 12])) and not are_steady(guesses_off_by([20, 5, 12]))
 }
 
-test "the starts alone don't tilt the result" (seed: Int) {
+test "the starts alone are never steady" (seed: Int) {
   guesses = Playbill(seed).first_act.reels.map(reel => Guess { reel, pace: pace.opening })
-  expect believed(guesses) == 9.81 and not are_steady(guesses)
+  expect not are_steady(guesses)
 }
 
 test "the nearest world is found by ratio" {

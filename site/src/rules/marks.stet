@@ -38,6 +38,15 @@ pub proof fn not_pedaling_earns_nothing(act: playbill.FirstAct) {
   claim every reel in act.reels { Guess { reel, pace: pace.opening }.stars() == 0 }
 }
 
+// The pedals go far enough past any reel's true pace, on both sides, to lose a star.
+pub proof fn every_reel_can_be_overshot(act: playbill.FirstAct) {
+  claim every reel in act.reels {
+    pace.slowest < reel.true_pace < pace.fastest
+      and Guess { reel, pace: pace.slowest }.stars() < stars_per_guess
+      and Guess { reel, pace: pace.fastest }.stars() < stars_per_guess
+  }
+}
+
 pub type Verdict = full_size | model
 
 // What the player took a trick reel to be.

@@ -7,7 +7,7 @@ pub const reels_per_act = 6
 
 // How many notches a speed reel starts from its true pace.
 pub const nearest_start = 9
-const farthest_start = 18
+const farthest_start = 24
 
 const scene_seeds = 1_000_000
 
@@ -23,9 +23,6 @@ pub type FirstAct { pub readonly reels: List<SpeedReel> }
   // Reels start too fast and too slow in equal numbers.
   claim @reels.count(reel => reel.opening_tempo() == :too_fast) == 3
   claim @reels.count(reel => reel.opening_tempo() == :too_slow) == 3
-  // A player may stop short of the truth, on the side that they came from. The starts cancel out,
-  // so that this doesn't tilt the gravity in the credits.
-  claim @reels.sum(reel => Int(reel.true_pace)) == 0
   // Every reel needs pedaling, and can be overshot.
   claim every reel in @reels { nearest_start <= reel.true_pace.abs() <= farthest_start }
 
@@ -33,20 +30,18 @@ fn FirstAct.new(edit rng: Rng) -> FirstAct {
   var settings: [Setting; 6] = [:kitchen, :inn, :alley, :warehouse, :clock_tower, :harbor]
   rng.shuffle(edit settings)
 
-  near = rng.between(nearest_start, 11)
-  middle = rng.between(12, 14)
-  far = rng.between(15, farthest_start)
+  // Each distance is drawn on its own, so that earlier answers don't tell a later one.
+  distances = List.filled_by(reels_per_act, _ => rng.between(nearest_start, farthest_start))
   var reels: List<SpeedReel> = [
-    speed_reel(edit rng, settings[0], near),
-    speed_reel(edit rng, settings[1], -near),
-    speed_reel(edit rng, settings[2], middle),
-    speed_reel(edit rng, settings[3], -middle),
-    speed_reel(edit rng, settings[4], far),
-    speed_reel(edit rng, settings[5], -far),
+    speed_reel(edit rng, settings[0], distances[0]),
+    speed_reel(edit rng, settings[1], -distances[1]),
+    speed_reel(edit rng, settings[2], distances[2]),
+    speed_reel(edit rng, settings[3], -distances[3]),
+    speed_reel(edit rng, settings[4], distances[4]),
+    speed_reel(edit rng, settings[5], -distances[5]),
   ]
   prove reels.count(reel => reel.opening_tempo() == :too_fast) == 3
   prove reels.count(reel => reel.opening_tempo() == :too_slow) == 3
-  prove reels.sum(reel => Int(reel.true_pace)) == 0
   rng.shuffle(edit reels)
   FirstAct { reels }
 }

@@ -1,7 +1,47 @@
-test "three speed reels start too fast and three too slow, by the same amounts" (seed: Int) {
-  true_paces = Playbill(seed).first_act.reels.map(reel => Int(reel.true_pace)).sorted()
-  expect true_paces[2] < 0 < true_paces[3]
-  expect true_paces == true_paces.reversed().map(notches => -notches)
+import ./marks { Guess }
+
+fn true_paces(seed: Int) -> List<Int> {
+  Playbill(seed).first_act.reels.map(reel => Int(reel.true_pace))
+}
+
+test "three speed reels start too fast and three too slow" (seed: Int) {
+  sorted = true_paces(seed).sorted()
+  expect sorted[2] < 0 < sorted[3]
+}
+
+test "in 400 shows, each distance from 9 to 24 comes up about as often, and no other does" {
+  acts = List.filled_by(400, seed => true_paces(seed))
+  expect acts.all(act => act.count(it => it < 0) == 3 and act.count(it => it > 0) == 3)
+  distances = acts.flat_map(act => act.map(it => it.abs()))
+  expect distances.all(distance => 9 <= distance <= 24)
+  for distance in 9..=24 { expect 100 <= distances.count(it => it == distance) <= 200 }
+  expect acts.count(act => act.sum() == 0) < 40
+}
+
+// There are 256 pairs of distances, so each should come up about 40 times.
+test "no reel's distance tells anything of another's" {
+  acts = List.filled_by(10_240, seed => true_paces(seed))
+  for later in 1..reels_per_act {
+    for earlier in 0..later {
+      var counts = List.filled(256, 0)
+      for act in acts {
+        counts[16 * (act[earlier].abs() - 9) + act[later].abs() - 9] += 1
+      }
+
+      expect counts.all(count => 15 <= count <= 70)
+    }
+  }
+}
+
+test "judging only the direction averages under 12.5 of 18 stars, whatever distance is set" {
+  all = List.filled_by(400, seed => Playbill(seed)).flat_map(it => it.first_act.reels)
+  for distance in 0..=pace.fastest {
+    stars = all.sum(reel => {
+      Guess { reel, pace: if reel.true_pace > 0 { distance } else { -distance } }.stars()
+    })
+
+    expect F64(stars) / 400.0 < 12.5
+  }
 }
 
 test "no setting comes up twice in the first act" (seed: Int) {

@@ -8,12 +8,12 @@ fn go_on(edit now: Cinema) {
   now.run(1.0)
 }
 
-// Show 7, with each speed reel guessed 12 notches too fast, and this many trick reels called.
+// Show 7, with each speed reel guessed 8 notches too fast, and this many trick reels called.
 fn after_calls(count: Int) -> Cinema {
   var now = Cinema(7)
   for reel in copy now.show.playbill.first_act.reels {
     go_on(edit now)
-    now.pedal(reel.true_pace + 12)
+    now.pedal(reel.true_pace + 8)
     now.guess()
   }
 
@@ -37,15 +37,15 @@ fn model_height(studio: Sketch, still: Sketch) -> F64? {
 test "a model is unmasked at its real size and its real speed" {
   // This one is the lighthouse at 1:16, where things happen four times as fast as in life. Its film
   // was slowed twice, so that's twice as fast as on the screen.
-  var now = after_calls(3)
+  var now = after_calls(5)
   now.run(0.5)
   made = now.projector.film
   expect made.scene.tint == :night
   expect model_height(Feed.second.sketch(now), picture.still(made, 1.0))
     == made.scene.blocking.shot.height / 16.0
 
-  // And this is the viaduct at 1:25.
-  now = after_calls(6)
+  // And this is the harbor at 1:25.
+  now = after_calls(3)
   now.run(0.5)
   expect model_height(Feed.second.sketch(now), picture.still(now.projector.film, 2.5))
     == now.projector.film.scene.blocking.shot.height / 25.0
@@ -62,5 +62,5 @@ test "the closing picture has the player's gravity in its place" {
   var now = after_calls(6)
   go_on(edit now)
   expect words_in(Feed.second.sketch(now))[1..].join(" ")
-    == "Moon 1.6 Mars 3.7 Earth 9.8 You 19.6 Jupiter 24.8"
+    == "Moon 1.6 Mars 3.7 Earth 9.8 You 15.6 Jupiter 24.8"
 }

@@ -45,3 +45,16 @@ test "guesses that cancel out aren't praised as Earthly" {
   expect home_world([guess_off_by(15), guess_off_by(-15)])
     == "That's nearest to Earth, but you never settled."
 }
+
+test "starts that don't cancel out tilt the credits of someone who never pedals" {
+  true_paces: List<Pace> = [-24, 9, -24, 9, 9, -24]
+  guesses = true_paces.map(true_pace => Guess {
+    reel: SpeedReel { setting: :inn, seed: 0, true_pace },
+    pace: 0,
+  })
+
+  expect guesses.all(guess => guess.stars() == 0)
+  expect acceleration(gravity.believed(guesses)) == "15.1 m/s²"
+  expect gravity_range(guesses) == "5.8 to 39.2 m/s²"
+  expect home_world(guesses) == "That's nearest to Neptune, but you never settled."
+}
