@@ -16,6 +16,7 @@ reload starts the show over, and its answers are lost.
 
     stet run --watch    # serves it at http://127.0.0.1:8080, and needs Node 22.15 or later
     stet test           # the page's tests need Chromium
+    stet test --scripts # also takes screenshots, with Python 3.10 or later
     stet prove
     stet release        # writes the site to site/dist
 
@@ -45,6 +46,9 @@ reload starts the show over, and its answers are lost.
   model's drops are fat, and real spray is fine.
 - Tested, in Chromium, for the twelve reels of one show: the canvas matches that picture at sample
   points, and the caption has the stated height. In two of them, the tag reads the right way round.
+- Tested, on screenshots of the built site in 19 window sizes, for a speed reel, its true speed and
+  a trick reel: the audience's heads reach no higher than the picture's lowest eighth, and the shade
+  and whatever else lies over the picture dim no part of it by more than half.
 
 **Reels start too fast and too slow in equal numbers.**
 - Proved, of every playbill: three speed reels start too fast and three too slow, by 9 to 24
@@ -88,9 +92,7 @@ The proofs about the game assume that making a film finishes, and those about th
 Stet's model of pages. That a reel's speed is between a third of life's and three times it,
 which the proof about the iris needs, is checked whenever a film is made, and tested for every pace.
 
-No test checks the audience's heads and the shaded corners, which the style sheet lays over the
-picture. Nobody has listened to the pianist. The tests check only some of its notes, and that it
-runs.
+Nobody has listened to the pianist. The tests check only some of its notes, and that it runs.
 
 ## Where the brief was silent
 
@@ -119,7 +121,7 @@ runs.
 
 ## The code
 
-It's all in site/src.
+It's all in site/src, but for test/overlays.py, which looks at what the page lays over the picture.
 
 | Where | What |
 |-|-|
