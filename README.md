@@ -70,8 +70,8 @@ reload starts the show over, and its answers are lost.
   is in the same place and turned the same way at any speed and scale. The last half second belongs
   to the fall, so the moment in it at which a prop sets off does go with the film's speed.
 - Tested, for generated reels: the same holds between frames, and the whole first picture is the
-  same. A waiting prop has its ledge under it, and never jumps, rolls backward or touches another.
-  It then only gathers speed up to the brink, in the same way for any reel at its true pace.
+  same. A waiting prop keeps to its ledge or its rope, and never jumps, rolls backward or touches
+  another. It then only gathers speed up to the brink, just as in any other reel at its true pace.
 - Checked by the compiler: the rider and the pianist read nothing from ui/game.stet but the pace.
 - Tested, for one show: the words and controls are the same for each of an act's reels, even at the
   true pace, but for its title, its yardstick and the progress so far. The rider's legs turn at the
@@ -104,7 +104,8 @@ Nobody has listened to the pianist. The tests check only some of its notes, and 
   the last half second before its cue.
 - Each speed reel starts 9 to 24 notches from its true pace, and 24 notches double the speed. Each
   distance is drawn evenly and on its own, so two reels may share one. The starts needn't cancel
-  out, and may tilt the gravity in the credits a little.
+  out, and may tilt the gravity in the credits a little. The slowest films hold only 4.5 seconds of
+  life, so the clock tower's may end just before its swing gets back to where it began.
 - Three speed reels start too fast, and three trick reels are models. So a player who counts knows
   the last speed reel's direction and the last trick reel's answer, and sometimes earlier ones.
 - The audience's heads may cover only the ground, which is the picture's lowest eighth. The shaded
