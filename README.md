@@ -11,8 +11,16 @@ A show has twelve short reels, which are generated afresh each time.
    back to show the set, at the speed that things really happened there.
 3. **The credits** state the gravity that you seem to believe in.
 
-An address such as `/?show=7` opens the same reels for everyone. Only your best score is saved. A
-reload starts the show over, and its answers are lost.
+An address such as `/?show=7` opens the same reels for everyone. A reload starts the show over.
+
+**The logbook** keeps your first answer to each reel in this browser, along with your best score. It
+gives your gravity and typical miss for falls and for swings, charts your latest 60 speed reels, and
+counts your right calls. A reel that you've answered before still earns stars, but isn't logged, and
+its show can't set the best score. If the logbook can't be read or saved, the page says so and plays
+on. What can't be read is kept until you clear the logbook.
+
+**A drill** is six fresh reels of one kind: falls, swings or models. The logbook offers one at the
+title, the credits and a drill's end. Its reels are logged, but it never sets the best score.
 
     stet run --watch    # serves it at http://127.0.0.1:8080, and needs Node 22.15 or later
     stet test           # the page's tests need Chromium
@@ -83,6 +91,13 @@ reload starts the show over, and its answers are lost.
   settled. A closer guess never earns fewer stars, and not pedaling earns none.
 - Tested: that an answer is taken once its reel has run for half a second, the number of stars, the
   gravity in the credits, the other figures that the page reports, and the controls.
+
+**Until it's cleared, the logbook holds the first answer to each reel exactly once,** whatever is
+reloaded, replayed or done in another tab.
+
+**The logbook tells nothing about a reel that hasn't been answered.**
+
+**Every rule about a show's reels holds for a drill's too.**
 
 **The page fits its window.**
 - Tested, in Chromium, for one show: at each kind of stage, in windows from 320 to 1,920 pixels
