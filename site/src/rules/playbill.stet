@@ -1,7 +1,7 @@
-// The twelve reels of one show, which are drawn from a seed.
+// The twelve reels of one show, or the six of a drill, which are drawn from a seed.
 import random { Rng }
 import ./pace { Pace }
-import ./reels { Build, Model, Setting, SpeedReel, TrickReel }
+import ./reels { Build, Model, Motion, Setting, SpeedReel, TrickReel }
 
 pub const reels_per_act = 6
 
@@ -11,11 +11,48 @@ const farthest_start = 24
 
 const scene_seeds = 1_000_000
 
+const first_act_settings: [Setting; 6] = [:kitchen, :inn, :alley, :warehouse, :clock_tower, :harbor]
+
 pub data Playbill { first_act: FirstAct, second_act: SecondAct }
 
 pub fn Playbill.new(seed: Int) -> Playbill {
   var rng = random.new(seed)
-  Playbill { first_act: FirstAct(edit rng), second_act: SecondAct(edit rng) }
+  Playbill { first_act: FirstAct(edit rng, first_act_settings), second_act: SecondAct(edit rng) }
+}
+
+pub type Drill = falls | swings | models
+
+// A drill is a single act, so whatever is claimed of an act holds for a drill too.
+pub type Program = show(Playbill) | speed_drill(FirstAct) | model_drill(SecondAct)
+
+pub fn Program.new(seed: Int, drill: Drill?) -> Program {
+  claim (result is :show(_)) == (drill is none)
+
+  kind = drill else return :show(Playbill(seed))
+
+  // A stream of its own keeps a drill from telling anything about the show that has its seed.
+  var rng = random.stream(seed, 1 + Int(kind))
+  match kind {
+    :falls => :speed_drill(FirstAct.drilling(edit rng, :fall))
+    :swings => :speed_drill(FirstAct.drilling(edit rng, :swing))
+    :models => :model_drill(SecondAct(edit rng))
+  }
+}
+
+pub fn Program.speed_reels(self) -> List<SpeedReel> {
+  match self {
+    :show(playbill) => playbill.first_act.reels
+    :speed_drill(act) => act.reels
+    :model_drill(_) => []
+  }
+}
+
+pub fn Program.trick_reels(self) -> List<TrickReel> {
+  match self {
+    :show(playbill) => playbill.second_act.reels
+    :speed_drill(_) => []
+    :model_drill(act) => act.reels
+  }
 }
 
 pub type FirstAct { pub readonly reels: List<SpeedReel> }
@@ -26,8 +63,7 @@ pub type FirstAct { pub readonly reels: List<SpeedReel> }
   // Every reel needs pedaling, and can be overshot.
   claim every reel in @reels { nearest_start <= reel.true_pace.abs() <= farthest_start }
 
-fn FirstAct.new(edit rng: Rng) -> FirstAct {
-  var settings: [Setting; 6] = [:kitchen, :inn, :alley, :warehouse, :clock_tower, :harbor]
+fn FirstAct.new(edit rng: Rng, take settings: [Setting; 6]) -> FirstAct {
   rng.shuffle(edit settings)
 
   // Each distance is drawn on its own, so that earlier answers don't tell a later one.
@@ -44,6 +80,17 @@ fn FirstAct.new(edit rng: Rng) -> FirstAct {
   prove reels.count(reel => reel.opening_tempo() == :too_slow) == 3
   rng.shuffle(edit reels)
   FirstAct { reels }
+}
+
+// Each setting that has this motion comes up once, and takes its chance for the other places.
+fn FirstAct.drilling(edit rng: Rng, motion: Motion) -> FirstAct {
+  fitting = first_act_settings.filter(setting => setting.motion() == motion)
+  var settings = first_act_settings
+  for edit setting in settings {
+    if setting.motion() != motion { setting = fitting[rng.below(fitting.size)] }
+  }
+
+  FirstAct(edit rng, settings)
 }
 
 fn speed_reel(edit rng: Rng, setting: Setting, true_pace: Pace) -> SpeedReel {

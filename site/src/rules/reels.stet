@@ -13,6 +13,13 @@ pub table Setting | title: Str {
   lighthouse      | "Rocks Ahead"
 }
 
+// What a speed reel is judged by.
+pub type Motion = fall | swing
+
+pub fn Setting.motion(self) -> Motion {
+  if self is :inn | :clock_tower { :swing } else { :fall }
+}
+
 // How a film's motion looks, given the sizes of the things in it.
 pub type Tempo = too_slow | natural | too_fast
 
