@@ -4,7 +4,6 @@ import ./cinema { Cinema }
 import ./film/film
 import ./film/splash
 import ./film/stunts { Fall, Swing }
-import ./rules/show
 import ./sets/studio
 import ./ui/desk { Desk }
 import ./ui/game
@@ -49,10 +48,10 @@ view Progress() {
 
   <div class="progress">
     <p>
-      if game.show.reel_number() is some(number) { "Reel {number} of {show.reel_count}" }
+      if game.show.reel_number() is some(number) { "Reel {number} of {game.show.reel_count()}" }
     </p>
     <ol aria-hidden="true">
-      for at in 0..show.reel_count {
+      for at in 0..game.show.reel_count() {
         <li class.current={game.show.reel_number() == at + 1}>
           if @stars.get(at) is some(earned) { "{earned}" }
         </li>

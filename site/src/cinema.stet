@@ -3,6 +3,7 @@ import ./film/film
 import ./film/projector { Projector }
 import ./rules/marks { Verdict }
 import ./rules/pace { Pace }
+import ./rules/playbill { Drill }
 import ./rules/reels { Build, Model, SpeedReel, TrickReel }
 import ./rules/show { Show }
 import ./sets/studio
@@ -31,7 +32,7 @@ pub type Cinema {
     :comparing(guess) => plays_speed_reel(@projector, guess.reel) and @projector.pace == guess.pace
     :judging(reel) => plays_trick_reel(@projector, reel)
     :unmasking(call) => plays_trick_reel(@projector, call.reel)
-    :title | :intermission | :credits => true
+    :title | :intermission | :credits | :drill_end => true
   }
   // The second screen keeps to the true pace, or undoes the studio's slowing.
   claim match (@show.stage, @alongside) {
@@ -54,11 +55,16 @@ spec fn plays_trick_reel(projector: Projector, reel: TrickReel) -> Bool {
 }
 
 // The title plays a practice film, which isn't scored and opens at its natural speed.
-pub fn Cinema.new(seed: Int) -> Cinema {
+pub fn Cinema.new(seed: Int, drill: Drill? = none) -> Cinema {
   claim film.shoot.calls.size <= 1
 
   practice = Projector(Frozen.of(studio.make_film(:alley, seed)))
-  Cinema { show: Show(seed), projector: practice, alongside: none, seconds_in_stage: settling_time }
+  Cinema {
+    show: Show(seed, drill: drill),
+    projector: practice,
+    alongside: none,
+    seconds_in_stage: settling_time,
+  }
 }
 
 pub fn Cinema.can_pedal(self) -> Bool { @show.stage is :title | :pedaling(_) }
@@ -114,13 +120,14 @@ spec fn playhead_after(cinema: Cinema, seconds: F64) -> F64 {
 // Moves on from a stage that isn't waiting for an answer. Only this puts a new film in.
 pub fn Cinema.go_on(edit self) {
   claim if old @show.stage is :pedaling(_) | :judging(_) { identical(self, old self) }
-  claim if old @is_settled() and old @show.stage is not :pedaling(_) | :judging(_) | :credits {
+  claim if old @is_settled()
+      and old @show.stage is not :pedaling(_) | :judging(_) | :credits | :drill_end {
     @show.stage != old @show.stage
   }
 
   claim film.shoot.calls.size <= 1
   claim if @show.stage == old @show.stage { film.shoot never called }
-  claim @show.playbill == old @show.playbill
+  claim @show.program == old @show.program
   claim @show.guesses == old @show.guesses and @show.calls == old @show.calls
 
   // Every reel opens with the pedals in the same place, whatever its answer is.
@@ -128,7 +135,10 @@ pub fn Cinema.go_on(edit self) {
     @projector.pace == pace.opening and @projector.playhead == 0.0
   }
 
-  if not @is_settled() or @show.stage is :pedaling(_) | :judging(_) | :credits { return }
+  if not @is_settled() or @show.stage is :pedaling(_) | :judging(_) | :credits | :drill_end {
+    return
+  }
+
   @show.go_on()
   @alongside = none
   @seconds_in_stage = 0.0
@@ -139,6 +149,7 @@ pub fn Cinema.go_on(edit self) {
       @projector =
         thread_trick_reel(TrickReel { setting: :lighthouse, seed: 0, build: sample_build })
     }
+    :drill_end => @projector.pedal(pace.opening)
     else => return
   }
 }

@@ -1,5 +1,5 @@
 import ./rules/gravity
-import ./rules/playbill { Playbill }
+import ./rules/playbill { Program }
 import ./rules/reels { Setting }
 import ./screening { openings }
 
@@ -29,7 +29,7 @@ fn speed_on_screen(cinema: Cinema) -> F64 {
     :comparing(guess) => guess.reel.opening_speed()
     :judging(reel) => reel.build.screen_speed()
     :unmasking(call) => call.reel.build.screen_speed()
-    :title | :intermission | :credits => 1.0
+    :title | :intermission | :credits | :drill_end => 1.0
   }
 
   shot_at * cinema.projector.rate()
@@ -112,7 +112,7 @@ test "a trick reel plays at the studio's speed, and then at the set's alongside"
   }
 
   go_on(edit cinema)
-  for reel in copy cinema.show.playbill.second_act.reels {
+  for reel in copy cinema.show.program.trick_reels() {
     go_on(edit cinema)
     cinema.pedal(20)  // The pedals are locked.
     cinema.run(1.0)
@@ -195,9 +195,9 @@ test "whatever a reel's answer is, its props are let go and it loops at the same
 
 // The game as README.md tells it, with no projectors. Stage 0 is the title, 1 to 12 are the speed
 // reels' questions and answers, 13 is the intermission, 14 to 25 are the trick reels', and 26 is
-// the credits.
+// the credits. A drill skips the intermission and the act that it lacks.
 data PlainGame {
-  playbill: Playbill,
+  program: Program,
   stage: Int = 0,
   pace: Int = 0,
   seconds: F64 = 0.5,
@@ -208,11 +208,11 @@ data PlainGame {
 type Step = wait(eighths: u8) | pedal(Pace) | guess | call(Verdict) | go_on
 
 fn PlainGame.speed_reel(self) -> SpeedReel? {
-  if 1 <= @stage <= 12 { @playbill.first_act.reels[(@stage - 1) / 2] } else { none }
+  if 1 <= @stage <= 12 { @program.speed_reels()[(@stage - 1) / 2] } else { none }
 }
 
 fn PlainGame.trick_reel(self) -> TrickReel? {
-  if 14 <= @stage <= 25 { @playbill.second_act.reels[(@stage - 14) / 2] } else { none }
+  if 14 <= @stage <= 25 { @program.trick_reels()[(@stage - 14) / 2] } else { none }
 }
 
 fn PlainGame.wants_guess(self) -> Bool { @speed_reel() is not none and @stage % 2 == 1 }
@@ -230,6 +230,8 @@ fn PlainGame.speed(self) -> F64 {
 fn PlainGame.advance(edit self, stars: Int) {
   self = PlainGame { ..self, stage: @stage + 1, seconds: 0.0, film_seconds: 0.0 }
   @stars += stars
+  if @program is :speed_drill(_) and @stage == 13 { @stage = 26 }
+  if @program is :model_drill(_) and @stage == 1 { @stage = 14 }
 }
 
 fn PlainGame.follow(edit self, step: Step) {
@@ -272,7 +274,8 @@ fn take_step(edit cinema: Cinema, edit plain: PlainGame, step: Step) {
   expect cinema.show.stars() == plain.stars and cinema.projector.pace == plain.pace
   expect (cinema.show.stage is :pedaling(_)) == plain.wants_guess()
   expect (cinema.show.stage is :judging(_)) == plain.wants_call()
-  expect (cinema.show.stage == :credits) == (plain.stage == 26)
+  expect (cinema.show.stage == :credits) == (plain.stage == 26 and plain.program is :show(_))
+  expect (cinema.show.stage == :drill_end) == (plain.stage == 26 and plain.program is not :show(_))
   if plain.stage < 26 {
     // The film is a loop, so a playhead that's just short of its end is next to one at its start.
     lead = (cinema.projector.playhead - plain.film_seconds + 4.5).floor_mod(9.0) - 4.5
@@ -283,12 +286,21 @@ fn take_step(edit cinema: Cinema, edit plain: PlainGame, step: Step) {
 type Steps = List<Step> where it.size <= 8
 
 // The same steps are tried over and over, so that they meet each kind of stage.
-test "a whole show agrees with a plain version of the game" (seed: Int, steps: Steps) {
-  set_time_limit(120s)
-  var cinema = Cinema(seed), plain = PlainGame { playbill: Playbill(seed) }
+fn play_both(seed: Int, drill: Drill?, steps: Steps) {
+  var cinema = Cinema(seed, drill: drill), plain = PlainGame { program: Program(seed, drill) }
   while plain.stage < 26 {
     for step in steps + [:wait(4), :guess, :call(:model), :go_on] {
       take_step(edit cinema, edit plain, step)
     }
   }
+}
+
+test "a whole show agrees with a plain version of the game" (seed: Int, steps: Steps) {
+  set_time_limit(120s)
+  play_both(seed, none, steps)
+}
+
+test "so does a whole drill" (seed: Int, drill: Drill, steps: Steps) {
+  set_time_limit(120s)
+  play_both(seed, drill, steps)
 }

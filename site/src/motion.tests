@@ -6,6 +6,7 @@ import ./art/reading { dots_in }
 import ./cinema { Cinema }
 import ./film/point { Point, point }
 import ./film/stunts { Fall, Prop, Swing }
+import ./rules/playbill { Drill }
 import ./screening { in_picture, life_second, meter, openings, played }
 import ./ui/feed { Feed }
 
@@ -48,9 +49,8 @@ fn expect_swing_in_sight(opening: Cinema, swing: Swing) {
   }
 }
 
-test "every prop of every reel is seen all through its fall or its swing" (seed: Int) {
-  set_time_limit(120s)
-  for opening in openings(seed) {
+fn expect_props_in_sight(reels: [Cinema]) {
+  for opening in reels {
     for stunt in opening.projector.film.scene.stunts() {
       match stunt {
         :fall(fall) => expect_fall_in_sight(opening, fall)
@@ -58,6 +58,16 @@ test "every prop of every reel is seen all through its fall or its swing" (seed:
       }
     }
   }
+}
+
+test "every prop of every reel is seen all through its fall or its swing" (seed: Int) {
+  set_time_limit(120s)
+  expect_props_in_sight(openings(seed))
+}
+
+test "so is every prop of a drill" (seed: Int, drill: Drill) {
+  set_time_limit(120s)
+  expect_props_in_sight(openings(seed, drill: drill))
 }
 
 // How many drops are white on the screen, from their middles to `reach` meters on either side.

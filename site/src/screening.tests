@@ -1,11 +1,12 @@
 // Steps that the tests of the picture share.
 import ./cinema { Cinema }
 import ./film/point { Point, point }
+import ./rules/playbill { Drill }
 
-// Each of a show's twelve reels as it opens, before it has been answered.
-pub fn openings(seed: Int) -> List<Cinema> {
-  var now = Cinema(seed), found = List<Cinema>()
-  while now.show.stage != :credits {
+// Each of a show's twelve reels, or a drill's six, as it opens, before it has been answered.
+pub fn openings(seed: Int, drill: Drill? = none) -> List<Cinema> {
+  var now = Cinema(seed, drill: drill), found = List<Cinema>()
+  while now.show.stage is not :credits | :drill_end {
     if now.show.stage is :pedaling(_) | :judging(_) { found.push(now) }
     now.run(1.0)
     match now.show.stage {
@@ -15,7 +16,7 @@ pub fn openings(seed: Int) -> List<Cinema> {
     }
   }
 
-  expect found.size == 12
+  expect found.size == if drill is none { 12 } else { 6 }
   found
 }
 

@@ -1,11 +1,8 @@
-// One show from its title to its credits, and the answers given along the way.
+// One show from its title to its credits, or one drill, and the answers given along the way.
 import ./marks { Call, Guess, Verdict }
 import ./pace { Pace }
-import ./playbill { Playbill, reels_per_act }
+import ./playbill { Drill, Program, reels_per_act }
 import ./reels { SpeedReel, TrickReel }
-
-pub const reel_count = 2 * reels_per_act
-pub const most_stars = reels_per_act * (marks.stars_per_guess + marks.stars_per_call)
 
 pub type Stage =
   | title
@@ -15,52 +12,64 @@ pub type Stage =
   | judging(TrickReel)
   | unmasking(Call)
   | credits
+  | drill_end
 
+// The reels are drawn from `number`.
 pub type Show {
-  pub readonly playbill: Playbill,
+  pub readonly number: Int,
+  pub readonly drill: Drill?,
+  pub readonly program: Program,
   pub readonly stage: Stage,
   pub readonly guesses: List<Guess>,
   pub readonly calls: List<Call>,
 }
-  // Each reel is answered once, in the playbill's order.
-  claim @guesses.size <= reels_per_act and @calls.size <= reels_per_act
-  claim every at, guess in @guesses { guess.reel == @playbill.first_act.reels[at] }
-  claim every at, call in @calls { call.reel == @playbill.second_act.reels[at] }
+  claim (@drill is none) == (@program is :show(_))
+  // Each reel is answered once, in the program's order.
+  claim @guesses.size <= @program.speed_reels().size and @calls.size <= @program.trick_reels().size
+  claim every at, guess in @guesses { guess.reel == @program.speed_reels()[at] }
+  claim every at, call in @calls { call.reel == @program.trick_reels()[at] }
   // A truth is shown only once its answer is in, and the credits only once they all are.
   claim match @stage {
     :title => @guesses.is_empty() and @calls.is_empty()
-    :pedaling(reel) => @playbill.first_act.reels.get(@guesses.size) == reel and @calls.is_empty()
+    :pedaling(reel) => @program.speed_reels().get(@guesses.size) == reel and @calls.is_empty()
     :comparing(guess) => @guesses.last() == guess and @calls.is_empty()
-    :intermission => @guesses.size == reels_per_act and @calls.is_empty()
+    :intermission => @drill is none and @guesses.size == reels_per_act and @calls.is_empty()
     :judging(reel) => {
-      @guesses.size == reels_per_act and @playbill.second_act.reels.get(@calls.size) == reel
+      @guesses.size == @program.speed_reels().size
+        and @program.trick_reels().get(@calls.size) == reel
     }
-    :unmasking(call) => @guesses.size == reels_per_act and @calls.last() == call
-    :credits => @guesses.size == reels_per_act and @calls.size == reels_per_act
+    :unmasking(call) => @guesses.size == @program.speed_reels().size and @calls.last() == call
+    :credits => @drill is none and @guesses.size == reels_per_act and @calls.size == reels_per_act
+    :drill_end => @drill is not none and @guesses.size + @calls.size == reels_per_act
   }
 
-pub fn Show.new(seed: Int) -> Show {
-  Show { playbill: Playbill(seed), stage: :title, guesses: [], calls: [] }
+pub fn Show.new(number: Int, drill: Drill? = none) -> Show {
+  Show { number, drill, program: Program(number, drill), stage: :title, guesses: [], calls: [] }
 }
 
 pub spec fn Show.awaits_answer(self) -> Bool { @stage is :pedaling(_) | :judging(_) }
 
 // Moves to the next stage, unless this one is waiting for an answer.
 pub fn Show.go_on(edit self) {
-  claim @playbill == old @playbill and @guesses == old @guesses and @calls == old @calls
-  claim (@stage == old @stage) == (old @stage is :pedaling(_) | :judging(_) | :credits)
+  claim @number == old @number and @drill == old @drill
+  claim @program == old @program and @guesses == old @guesses and @calls == old @calls
+  claim (@stage == old @stage) == (old @stage is :pedaling(_) | :judging(_) | :credits | :drill_end)
 
   match @stage {
     :title | :comparing(_) => {
-      next = @playbill.first_act.reels.get(@guesses.size)
-      @stage = if next is some(reel) { :pedaling(reel) } else { :intermission }
+      @stage = match @program.speed_reels().get(@guesses.size) {
+        some(reel) => :pedaling(reel)
+        none => if @drill is none { :intermission } else { @next_trick_stage() }
+      }
     }
-    :intermission | :unmasking(_) => {
-      next = @playbill.second_act.reels.get(@calls.size)
-      @stage = if next is some(reel) { :judging(reel) } else { :credits }
-    }
-    :pedaling(_) | :judging(_) | :credits => return
+    :intermission | :unmasking(_) => @stage = @next_trick_stage()
+    :pedaling(_) | :judging(_) | :credits | :drill_end => return
   }
+}
+
+fn Show.next_trick_stage(self) -> Stage {
+  if @program.trick_reels().get(@calls.size) is some(reel) { return :judging(reel) }
+  if @drill is none { :credits } else { :drill_end }
 }
 
 pub fn Show.guess(edit self, pace: Pace) {
@@ -90,13 +99,15 @@ pub fn Show.call(edit self, verdict: Verdict) {
   @stage = :unmasking(call)
 }
 
+pub fn Show.reel_count(self) -> Int { @program.speed_reels().size + @program.trick_reels().size }
+
 // The reel that's on the screen, counted from 1 through both acts.
 pub fn Show.reel_number(self) -> Int? {
   answered = @guesses.size + @calls.size
   match @stage {
     :pedaling(_) | :judging(_) => answered + 1
     :comparing(_) | :unmasking(_) => answered
-    :title | :intermission | :credits => none
+    :title | :intermission | :credits | :drill_end => none
   }
 }
 
@@ -106,3 +117,8 @@ pub fn Show.stars_by_reel(self) -> List<Int> {
 }
 
 pub fn Show.stars(self) -> Int { @stars_by_reel().sum() }
+
+pub fn Show.most_stars(self) -> Int {
+  @program.speed_reels().size * marks.stars_per_guess
+    + @program.trick_reels().size * marks.stars_per_call
+}

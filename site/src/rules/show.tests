@@ -4,7 +4,7 @@ fn right_verdict(reel: TrickReel) -> Verdict {
 
 test "a perfect show passes through twelve reels and earns thirty stars" (seed: Int) {
   var show = Show(seed)
-  for at, reel in copy show.playbill.first_act.reels {
+  for at, reel in copy show.program.speed_reels() {
     show.go_on()
     expect show.stage == :pedaling(reel) and show.reel_number() == at + 1
     show.guess(reel.true_pace)
@@ -13,14 +13,14 @@ test "a perfect show passes through twelve reels and earns thirty stars" (seed: 
 
   show.go_on()
   expect show.stage == :intermission and show.stars() == 18
-  for at, reel in copy show.playbill.second_act.reels {
+  for at, reel in copy show.program.trick_reels() {
     show.go_on()
     expect show.stage == :judging(reel) and show.reel_number() == at + 7
     show.call(right_verdict(reel))
   }
 
   show.go_on()
-  expect show.stage == :credits and show.stars() == 30 and most_stars == 30
+  expect show.stage == :credits and show.stars() == 30 and show.most_stars() == 30
 }
 
 test "a reel can't be skipped, answered twice or given the other act's answer" {
@@ -32,4 +32,21 @@ test "a reel can't be skipped, answered twice or given the other act's answer" {
   show.guess(4)
   show.guess(5)
   expect show.guesses.map(guess => guess.pace) == [4]
+}
+
+test "a perfect drill passes through six reels and no intermission" (seed: Int) {
+  (drill, most) = each((Drill.falls, 18), (Drill.swings, 18), (Drill.models, 12))
+  var show = Show(seed, drill: drill)
+  for number in 1..=6 {
+    show.go_on()
+    expect show.reel_number() == number and show.reel_count() == 6
+    match copy show.stage {
+      :pedaling(reel) => show.guess(reel.true_pace)
+      :judging(reel) => show.call(right_verdict(reel))
+      else => panic("a drill goes straight from reel to reel")
+    }
+  }
+
+  show.go_on()
+  expect show.stage == :drill_end and show.stars() == most and show.most_stars() == most
 }

@@ -33,7 +33,7 @@ pub view Ending() {
   var shows_record = false
 
   <div class="report">
-    <h2>"{game.show.stars().with_noun("star", "stars")} out of {show.most_stars}"</h2>
+    <h2>{words.score(game.show)}</h2>
     <p>
       "A model 25 times smaller falls 5 times sooner. Slow its film 5 times, and only the water "
       "knows."
@@ -51,7 +51,7 @@ pub view Ending() {
 }
 
 fn copy_challenge() {
-  link = "{window.location.origin}{window.location.pathname}?show={game.show_number}"
+  link = "{window.location.origin}{window.location.pathname}?show={game.show.number}"
   if await Clipboard.write("{words.boast(game.show)} Try the same reels: {link}") {
     toasts.show("Copied your result, with a link to the same reels.", kind: :success)
   } else {

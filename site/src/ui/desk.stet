@@ -38,6 +38,7 @@ pub view Desk() {
         <Onward>"Next"</Onward>
       }
       :credits => <Ending/>
+      :drill_end => {}
     }
   </section>
 }

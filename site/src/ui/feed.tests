@@ -11,7 +11,7 @@ fn go_on(edit now: Cinema) {
 // Show 7, with each speed reel guessed 8 notches too fast, and this many trick reels called.
 fn after_calls(count: Int) -> Cinema {
   var now = Cinema(7)
-  for reel in copy now.show.playbill.first_act.reels {
+  for reel in copy now.show.program.speed_reels() {
     go_on(edit now)
     now.pedal(reel.true_pace + 8)
     now.guess()

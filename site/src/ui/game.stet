@@ -10,8 +10,7 @@ import ../rules/strokes { Strokes }
 const show_numbers = 1_000_000
 
 // An address such as /?show=7 opens the same twelve reels for everyone.
-pub var show_number = router.query("show")?.to_int() else Random.below(show_numbers)
-pub var cinema = Cinema(@show_number)
+pub var cinema = Cinema(router.query("show")?.to_int() else Random.below(show_numbers))
 var strokes = Strokes()
 
 live record = storage.slot("most-stars", 0)
@@ -63,7 +62,6 @@ pub fn start_again() {
 
   // A number in the address would bring the old show back at a reload.
   if router.query("show") is not none { router.replace("./") }
-  @show_number = Random.below(show_numbers)
-  @cinema = Cinema(@show_number)
+  @cinema = Cinema(Random.below(show_numbers))
   go_on()
 }

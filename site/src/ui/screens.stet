@@ -40,6 +40,7 @@ pub view Stage() {
         <CreditsCard/>
         <Screen feed={:second} title="Your world">"among the others, in m/s²"</Screen>
       }
+      :drill_end => <DrillCard/>
     }
   </section>
 }
@@ -65,6 +66,13 @@ view IntermissionCard() {
       "plays it back slowly. Can you tell?"
     </p>
     <p class="billing">"Time the falls, and watch the water"</p>
+  </article>
+}
+
+view DrillCard() {
+  <article class="intertitle">
+    <p class="billing">"The end of the drill"</p>
+    <h2>{words.score(game.show)}</h2>
   </article>
 }
 

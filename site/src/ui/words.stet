@@ -104,8 +104,12 @@ pub fn times_fooled(calls: [Call]) -> Text {
   "{models.count(call => not call.is_right())} of {models.size}"
 }
 
+pub fn score(finished: Show) -> Text {
+  "{finished.stars().with_noun("star", "stars")} out of {finished.most_stars()}"
+}
+
 pub fn boast(finished: Show) -> Text {
   believed = acceleration(gravity.believed(finished.guesses))
   "Pedal the Projector says that I believe in {believed} of gravity. "
-    + "★ {finished.stars()}/{show.most_stars}."
+    + "★ {finished.stars()}/{finished.most_stars()}."
 }
