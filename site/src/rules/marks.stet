@@ -1,4 +1,5 @@
 // The player's answers, and the stars that they earn.
+import json { Json }
 import ./pace { Pace }
 import ./playbill
 import ./reels { SpeedReel, Tempo, TrickReel }
@@ -8,6 +9,7 @@ pub const stars_per_call = 2
 
 // The pace that the player settled on for a speed reel.
 pub data Guess { reel: SpeedReel, pace: Pace }
+pub Guess is Json
 
 // In notches, and above zero if the film ran too fast.
 pub fn Guess.error(self) -> Int { @pace - @reel.true_pace }
@@ -48,9 +50,11 @@ pub proof fn every_reel_can_be_overshot(act: playbill.FirstAct) {
 }
 
 pub type Verdict = full_size | model
+pub Verdict is Json
 
 // What the player took a trick reel to be.
 pub data Call { reel: TrickReel, verdict: Verdict }
+pub Call is Json
 
 pub fn Call.is_right(self) -> Bool {
   claim result == ((@verdict == :model) == (@reel.build.scale() > 1))
@@ -64,3 +68,6 @@ pub fn Call.is_right(self) -> Bool {
 pub fn Call.stars(self) -> Int {
   if @is_right() { stars_per_call } else { 0 }
 }
+
+pub type Answer = guess(Guess) | call(Call)
+pub Answer is Json

@@ -1,4 +1,5 @@
 // The twelve reels of one show, or the six of a drill, which are drawn from a seed.
+import json { Json }
 import random { Rng }
 import ./pace { Pace }
 import ./reels { Build, Model, Motion, Setting, SpeedReel, TrickReel }
@@ -21,6 +22,7 @@ pub fn Playbill.new(seed: Int) -> Playbill {
 }
 
 pub type Drill = falls | swings | models
+pub Drill is Json
 
 // A drill is a single act, so whatever is claimed of an act holds for a drill too.
 pub type Program = show(Playbill) | speed_drill(FirstAct) | model_drill(SecondAct)

@@ -1,5 +1,6 @@
 // What a reel is. A speed reel asks for its natural speed, and a trick reel asks whether it's a
 // model.
+import json { Json }
 import ./pace { Pace }
 
 pub table Setting | title: Str {
@@ -12,6 +13,8 @@ pub table Setting | title: Str {
   viaduct         | "The Late Freight"
   lighthouse      | "Rocks Ahead"
 }
+
+pub Setting is Json
 
 // What a speed reel is judged by.
 pub type Motion = fall | swing
@@ -28,6 +31,7 @@ pub type Speed = F64 where 0.33 <= it <= 3.0
 
 // The film looks natural when it's pedaled at `true_pace`.
 pub data SpeedReel { setting: Setting, seed: Int, true_pace: Pace }
+pub SpeedReel is Json
 
 pub fn SpeedReel.opening_speed(self) -> Speed {
   claim identical(result, pace.speedup(F64(-@true_pace)))
@@ -51,8 +55,10 @@ pub fn SpeedReel.opening_tempo(self) -> Tempo {
 // A model that's `haste` × `haste` times smaller than life gets through each fall and swing `haste`
 // times sooner. The studio hides that by slowing the film `slowdown` times.
 pub data Model { haste: Int, slowdown: Int } where 2 <= haste <= 6 and 2 <= slowdown <= 6
+pub Model is Json
 
 pub type Build = full_size | model(Model)
+pub Build is Json
 
 // How many times smaller than life the set is.
 pub fn Build.scale(self) -> Int { @haste() * @haste() }
@@ -77,6 +83,7 @@ pub fn Build.tempo(self) -> Tempo {
 }
 
 pub data TrickReel { setting: Setting, seed: Int, build: Build }
+pub TrickReel is Json
 
 pub fn tempo_of(excess: Int) -> Tempo {
   if excess > 0 { :too_fast } else if excess < 0 { :too_slow } else { :natural }
