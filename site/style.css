@@ -22,6 +22,7 @@ body, .house { background: var(--dark); color: var(--cream) }
 
 .house > header {
   display: flex;
+  flex-wrap: wrap;
   align-items: center;
   justify-content: space-between;
   gap: 0.25rem 1rem;
@@ -31,6 +32,8 @@ body, .house { background: var(--dark); color: var(--cream) }
 h1 { color: var(--gold); font-size: 1rem; letter-spacing: 0.12em; text-transform: uppercase }
 
 .tools { display: flex; gap: 0.25rem }
+
+.trouble { order: 2; width: 100%; color: #f0a58a; font-size: 0.9rem; text-align: center }
 
 .progress { display: flex; align-items: center; gap: 0.75rem; min-width: 0 }
 .progress p {
@@ -216,6 +219,7 @@ button.primary:hover { background: #f2cd83 }
 .report { display: grid; gap: 0.35rem; outline: none }
 .report h2 { font-size: 1.5rem; font-style: italic }
 .report p + p, .best { color: var(--faded) }
+.report p.seen { color: var(--gold); font-style: italic }
 
 .stars { margin-inline-start: 0.6rem; color: #4a3b2a; font-style: normal; white-space: nowrap }
 .stars .earned { color: var(--gold) }
@@ -231,7 +235,6 @@ dialog.help strong { color: var(--gold) }
 /* Smaller windows */
 
 @media (max-width: 68rem) {
-  .house > header { flex-wrap: wrap }
   .progress { order: 1; justify-content: center; width: 100% }
   .desk { grid-template-columns: 8rem minmax(0, 1fr) 10rem; column-gap: 1rem }
 }
@@ -282,7 +285,6 @@ dialog.help strong { color: var(--gold) }
 /* On a phone that's held sideways, the desk goes beside the stage. */
 @media (max-height: 30rem) and (orientation: landscape) {
   :root { --font-size: 14px }
-  .house > header { flex-wrap: nowrap }
   .progress { order: 0; flex: 1 }
   .rider { display: none }
   .house > main { grid-template: minmax(14rem, 1fr) / minmax(0, 1fr) 19rem }

@@ -5,6 +5,7 @@ import ./film/film
 import ./film/splash
 import ./film/stunts { Fall, Swing }
 import ./sets/studio
+import ./ui/archive
 import ./ui/desk { Desk }
 import ./ui/game
 import ./ui/keys
@@ -32,6 +33,7 @@ view Page() {
           <Icon name={icons.circle_question_mark}/><span>"How to play"</span>
         </button>
       </div>
+      <archive.Trouble/>
     </header>
     <main>
       <Stage/>

@@ -1,5 +1,6 @@
 // Steps that the page tests share.
-import test_tabs { BrowserTab, open_blank_tab, wait }
+import test_tabs { BrowserTab, css, open_blank_tab, wait }
+import ./rules/playbill { Program }
 
 // Every frame has to be drawn, so the tests take few of them.
 pub fn open_show(number: Int) -> BrowserTab {
@@ -36,4 +37,35 @@ pub fn play_second_act(tab: BrowserTab, verdicts: [Str]) {
     choose(tab, verdict)
     choose(tab, "Next")
   }
+}
+
+// The ticket's first case, which earns 22 stars in show 7.
+pub fn play_for_22(tab: BrowserTab) {
+  play_first_act(tab, [-11, -11, -15, 15, 17, 9])
+  play_second_act(tab, ["Full size", "A model", "Full size", "A model", "A model", "Full size"])
+}
+
+// Gives the right answer to each reel of this program, from its first reel on. Returns whether each
+// report said that the reel had been seen before.
+pub fn answer_rightly(tab: BrowserTab, program: Program) -> List<Bool> {
+  var seen = List<Bool>()
+  for reel in program.speed_reels() {
+    tab.type("Pace", "{reel.true_pace}")
+    choose(tab, "That looks natural")
+    seen.push(is_seen_before(tab))
+    choose(tab, "Next")
+  }
+
+  if program is :show(_) { choose(tab, "Start part two") }
+  for reel in program.trick_reels() {
+    choose(tab, if reel.build == :full_size { "Full size" } else { "A model" })
+    seen.push(is_seen_before(tab))
+    choose(tab, "Next")
+  }
+
+  seen
+}
+
+pub fn is_seen_before(tab: BrowserTab) -> Bool {
+  tab.has_text(css(".report"), "Seen before, so not logged.")
 }

@@ -1,5 +1,6 @@
 // One show from its title to its credits, or one drill, and the answers given along the way.
-import ./marks { Call, Guess, Verdict }
+import ./logbook { ReelName }
+import ./marks { Answer, Call, Guess, Verdict }
 import ./pace { Pace }
 import ./playbill { Drill, Program, reels_per_act }
 import ./reels { SpeedReel, TrickReel }
@@ -108,6 +109,18 @@ pub fn Show.reel_number(self) -> Int? {
     :pedaling(_) | :judging(_) => answered + 1
     :comparing(_) | :unmasking(_) => answered
     :title | :intermission | :credits | :drill_end => none
+  }
+}
+
+// The answer that's being marked, and the reel that it's for.
+pub fn Show.latest_answer(self) -> (ReelName, Answer)? {
+  claim (result is not none) == (@stage is :comparing(_) | :unmasking(_))
+
+  reel = ReelName { drill: @drill, number: @number, place: @guesses.size + @calls.size - 1 }
+  match @stage {
+    :comparing(guess) => (reel, :guess(guess))
+    :unmasking(call) => (reel, :call(call))
+    else => none
   }
 }
 

@@ -1,6 +1,7 @@
 // One go at a show or a drill, and which of its answers the logbook had already.
 import ./logbook { Entry, ReelName, Stamp }
 import ./marks { Answer }
+import ./show { Show }
 
 pub data Given { entry: Entry, is_seen_before: Bool }
 
@@ -53,3 +54,12 @@ pub fn Sitting.check_against(edit self, saved: [Entry]) {
 pub fn Sitting.is_latest_seen_before(self) -> Bool { @given.last()?.is_seen_before == true }
 
 pub fn Sitting.has_seen_before(self) -> Bool { @given.any(mine => mine.is_seen_before) }
+
+// The stars that may set the best score. Only a whole show of fresh reels has any.
+pub fn Sitting.stars_for_best(self, played: Show) -> Int? {
+  claim (result is not none)
+    == (played.stage == :credits and every mine in @given { not mine.is_seen_before })
+  claim if result is some(stars) { stars == played.stars() and played.drill is none }
+
+  if played.stage == :credits and not @has_seen_before() { played.stars() } else { none }
+}

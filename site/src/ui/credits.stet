@@ -7,6 +7,7 @@ import widgets/dialog
 import widgets/toasts
 import ../rules/gravity
 import ../rules/show { Show }
+import ./archive
 import ./game
 import ./words
 
@@ -43,8 +44,11 @@ pub view Ending() {
       <button on.click={await copy_challenge()}>
         <Icon name={icons.ticket}/>"Challenge a friend"
       </button>
-      <span class="best">"Your best is {max(game.best_stars, game.show.stars())}."</span>
+      <span class="best">{words.best_score(archive.best_stars)}</span>
     </div>
+    if game.sitting.has_seen_before() {
+      <p class="seen">"You'd seen some of this show before, so it can't set the best score."</p>
+    }
   </div>
   <button class="primary big" autofocus on.click={game.start_again()}>"Another show"</button>
   if @shows_record { <Record on.close={@shows_record = false}/> }

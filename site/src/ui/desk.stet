@@ -81,6 +81,7 @@ view GuessReport(guess: Guess) {
     </h2>
     <p>{words.guess_summary(guess)}</p>
     <p>{words.timing(game.blocking.lead, guess.speed())}</p>
+    <SeenBefore/>
   </div>
 }
 
@@ -104,7 +105,12 @@ view CallReport(call: Call) {
     </h2>
     <p>{words.build_summary(call.reel.build, game.blocking.yardstick)}</p>
     <p>{words.clue(call.reel.build)}</p>
+    <SeenBefore/>
   </div>
+}
+
+view SeenBefore() {
+  if game.sitting.is_latest_seen_before() { <p class="seen">"Seen before, so not logged."</p> }
 }
 
 view Stars(earned: Int, most: Int) {

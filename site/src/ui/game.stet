@@ -1,20 +1,20 @@
 // The page's state, and the clock that drives it.
+import page
 import router
-import storage
 import ../cinema { Cinema }
 import ../film/film
 import ../rules/marks { Verdict }
 import ../rules/pace { Pace }
+import ../rules/sitting { Sitting }
 import ../rules/strokes { Strokes }
+import ./archive
 
 const show_numbers = 1_000_000
 
 // An address such as /?show=7 opens the same twelve reels for everyone.
 pub var cinema = Cinema(router.query("show")?.to_int() else Random.below(show_numbers))
+pub var sitting = Sitting(page.uuid())
 var strokes = Strokes()
-
-live record = storage.slot("most-stars", 0)
-pub live best_stars = @record.value
 
 // The cinema changes in every frame, so views read these parts of it, which seldom do.
 pub live show = @cinema.show
@@ -33,6 +33,12 @@ task run_projectors {
   }
 }
 
+task look_for_earlier_answers {
+  restart on archive.entries
+
+  @sitting.check_against(archive.entries)
+}
+
 pub fn pedal(new_pace: Pace) {
   claim film.shoot never called
 
@@ -45,16 +51,29 @@ pub fn stroke(time: F64) {
   if @strokes.tap(time) is some(tapped) { pedal(tapped) }
 }
 
-pub fn guess() { @cinema.guess() }
+pub fn guess() {
+  @cinema.guess()
+  log_new_answer()
+}
 
-pub fn call(verdict: Verdict) { @cinema.call(verdict) }
+pub fn call(verdict: Verdict) {
+  @cinema.call(verdict)
+  log_new_answer()
+}
+
+fn log_new_answer() {
+  (reel, answer) = @show.latest_answer() else return
+
+  // A key that's pressed again is no new answer.
+  if reel.place < @sitting.given.size { return }
+  if @sitting.answer(reel, answer, Clock.now(), archive.entries) is some(entry) {
+    archive.save(entry)
+  }
+}
 
 pub fn go_on() {
   @cinema.go_on()
-  if @show.stage == :credits {
-    stars = @show.stars()
-    @record.change(best => best = max(best, stars))
-  }
+  if @sitting.stars_for_best(@show) is some(stars) { archive.offer_as_best(stars) }
 }
 
 pub fn start_again() {
@@ -63,5 +82,6 @@ pub fn start_again() {
   // A number in the address would bring the old show back at a reload.
   if router.query("show") is not none { router.replace("./") }
   @cinema = Cinema(Random.below(show_numbers))
+  @sitting = Sitting(page.uuid())
   go_on()
 }

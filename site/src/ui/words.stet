@@ -108,6 +108,10 @@ pub fn score(finished: Show) -> Text {
   "{finished.stars().with_noun("star", "stars")} out of {finished.most_stars()}"
 }
 
+pub fn best_score(best: Int?) -> Text {
+  if best is some(stars) { "Your best is {stars}." } else { "You have no best score yet." }
+}
+
 pub fn boast(finished: Show) -> Text {
   believed = acceleration(gravity.believed(finished.guesses))
   "Pedal the Projector says that I believe in {believed} of gravity. "

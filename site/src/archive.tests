@@ -1,0 +1,66 @@
+// What's saved as a show is played, and what a replay is told.
+import test_tabs { css, wait }
+import ./rules/playbill { Program }
+import ./visitor { answer_rightly, choose, is_seen_before, open_show, play_first_act, play_for_22 }
+
+with test_tabs
+
+const no_best = "You'd seen some of this show before, so it can't set the best score."
+
+test "a replay earns its stars, but is seen before and can't set the best" {
+  set_time_limit(120s)
+  tab = open_show(7)
+  play_for_22(tab)
+  expect tab.is_visible("22 stars out of 30") and tab.is_visible("Your best is 22.")
+  expect not tab.is_visible(no_best)
+
+  tab.reload()
+  choose(tab, "Start the show")
+  expect answer_rightly(tab, Program(7, none)) == List.filled(12, true)
+  expect tab.texts(css(".credits h2")) == ["9.8 m/s²"] and tab.is_visible("30 stars out of 30")
+  expect tab.is_visible(no_best) and tab.is_visible("Your best is 22.")
+
+  choose(tab, "Another show")
+  choose(tab, "That looks natural")
+  expect not is_seen_before(tab)
+}
+
+test "one answer that was seen before is enough to keep a show from the best" {
+  set_time_limit(120s)
+  tab = open_show(7)
+  play_first_act(tab, [0])
+  tab.reload()
+  choose(tab, "Start the show")
+  expect answer_rightly(tab, Program(7, none)) == [true] + List.filled(11, false)
+  expect tab.is_visible("You have no best score yet.") and tab.stored(:local, "most-stars") is none
+}
+
+test "a key that's pressed again doesn't make an answer its own repeat" {
+  set_time_limit(120s)
+  tab = open_show(7)
+  choose(tab, "Start the show")
+  choose(tab, "That looks natural")
+  tab.press("m")
+  wait(1s)
+  expect not is_seen_before(tab)
+}
+
+test "with the storage full, a whole show plays, and the page says that it couldn't save" {
+  set_time_limit(120s)
+  tab = open_show(7)
+  tab.set_storage_full(true)
+  expect tab.count(css(".trouble")) == 0
+  play_for_22(tab)
+  expect tab.is_visible("22 stars out of 30")
+  expect tab.texts(css(".trouble")) == ["This browser couldn't save the logbook."]
+
+  // Once there's room, the answers that were waiting are saved along with the next.
+  tab.set_storage_full(false)
+  choose(tab, "Another show")
+  choose(tab, "That looks natural")
+  expect tab.count(css(".trouble")) == 0
+  tab.visit("/?show=7")
+  choose(tab, "Start the show")
+  choose(tab, "That looks natural")
+  expect is_seen_before(tab)
+}
