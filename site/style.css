@@ -232,6 +232,39 @@ dialog.help { width: min(38rem, 100% - 1.5rem); max-width: none }
 dialog.help p { margin-block: 0.75rem }
 dialog.help strong { color: var(--gold) }
 
+/* The logbook is framed like a title card. */
+
+dialog.logbook {
+  width: min(46rem, 100% - 1rem);
+  max-width: none;
+  padding: 1.1rem clamp(0.7rem, 3.5vw, 1.75rem);
+  border: 4px double var(--faded);
+  border-radius: 12px;
+  background: var(--dark);
+  color: var(--cream);
+  font-variant-numeric: lining-nums;
+}
+
+dialog.logbook > * { margin: 0 }
+dialog.logbook h2 { font-size: clamp(1.15rem, 5vw, 1.7rem); font-style: italic }
+
+dialog.logbook h3 {
+  margin-block: 1rem 0.4rem;
+  color: var(--gold);
+  font-size: 0.8rem;
+  letter-spacing: 0.12em;
+  text-transform: uppercase;
+}
+
+.logbook :is(th, td) { padding: 0.3rem 0.4rem; background: none; font-size: 0.95rem }
+.logbook th { color: var(--faded); font-size: 0.85rem }
+.logbook td small { display: inline-block; margin-inline-start: 0.6rem; color: var(--faded) }
+
+.tallies { display: grid; grid-template-columns: repeat(4, 1fr); gap: 0.5rem; text-align: center }
+.tallies > div { padding: 0.3rem; border-radius: var(--radius); background: #2c2119 }
+.tallies dt { margin: 0; color: var(--faded); font-size: 0.85rem; font-weight: normal }
+.tallies dd { margin: 0; font-size: 1.15rem }
+
 /* Smaller windows */
 
 @media (max-width: 68rem) {
@@ -280,6 +313,8 @@ dialog.help strong { color: var(--gold) }
   .intertitle p { font-size: 4cqw }
   .intertitle .billing { font-size: 3cqw; letter-spacing: 0.04em }
   .credits dl { font-size: 3.8cqw }
+  .logbook td small { display: block; margin: 0; white-space: nowrap }
+  .tallies { grid-template-columns: 1fr 1fr }
 }
 
 /* On a phone that's held sideways, the desk goes beside the stage. */

@@ -9,6 +9,7 @@ import ./ui/archive
 import ./ui/desk { Desk }
 import ./ui/game
 import ./ui/keys
+import ./ui/ledger { Ledger, LogbookButton }
 import ./ui/pianist { MusicButton }
 import ./ui/screens { Stage }
 
@@ -28,6 +29,7 @@ view Page() {
       <h1>"Pedal the Projector"</h1>
       <Progress/>
       <div class="tools">
+        <LogbookButton/>
         <MusicButton/>
         <button class="ghost small" on.click={keys.show_help()}>
           <Icon name={icons.circle_question_mark}/><span>"How to play"</span>
@@ -40,6 +42,7 @@ view Page() {
       <Desk/>
     </main>
     if keys.shows_help { <keys.Help/> }
+    if ledger.is_open { <Ledger/> }
     <toasts.ToastList/>
   </div>
 }

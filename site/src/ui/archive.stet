@@ -5,6 +5,7 @@ import ../rules/logbook { Entry }
 // Each answer has a record of its own, so that no tab can overwrite another's.
 live records = storage.records<Entry>("logbook", shows_notice: false)
 pub live entries = @records.all.values()
+pub live is_loading = @records.is_loading
 
 live best = storage.slot("most-stars", 0)
 pub live best_stars = @best.found

@@ -2,6 +2,7 @@
 import widgets/dialog
 import widgets/shortcuts { Command }
 import ./game
+import ./ledger
 
 type Action = slower | faster | left_pedal | right_pedal | full_size | model | help
 
@@ -23,6 +24,9 @@ pub fn show_help() { @shows_help = true }
 pub fn press(key: KeyEvent) {
   // Otherwise, holding Enter down would race through the show.
   if key.key == "Enter" and key.repeat { key.prevent_default() }
+
+  // A dialog keeps its keys to itself only while the focus is in it.
+  if ledger.is_open { return }
 
   chosen = @listener.press(key, commands) else return
   match chosen {

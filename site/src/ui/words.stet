@@ -1,6 +1,7 @@
 // The sentences that have figures in them.
 import ../film/blocking { Yardstick }
 import ../film/stunts { Stunt }
+import ../rules/eyesight { dozen }
 import ../rules/gravity
 import ../rules/marks { Call, Guess }
 import ../rules/pace { Pace }
@@ -110,6 +111,13 @@ pub fn score(finished: Show) -> Text {
 
 pub fn best_score(best: Int?) -> Text {
   if best is some(stars) { "Your best is {stars}." } else { "You have no best score yet." }
+}
+
+pub fn percentage(percent: F64) -> Text { "{percent.to_fixed(0)}%" }
+
+pub fn trend(guesses: [Guess]) -> List<Text> {
+  (first, latest) = eyesight.first_and_latest_misses(guesses) else return []
+  ["First {dozen}: {percentage(first)}", "Latest {dozen}: {percentage(latest)}"]
 }
 
 pub fn boast(finished: Show) -> Text {

@@ -1,0 +1,91 @@
+// The logbook, as it lies open. It's drawn from the saved answers alone, and package.stet keeps it
+// from the show that's on.
+import fields
+import icons { Icon }
+import extra/data_table
+import widgets/dialog
+import ../rules/eyesight { Trick }
+import ../rules/gravity
+import ../rules/logbook { Logbook }
+import ../rules/marks { Call, Guess }
+import ./archive
+import ./words
+
+pub var is_open = false
+
+pub fn open() { @is_open = true }
+
+pub view LogbookButton() {
+  <button class="ghost small" on.click={open()}>
+    <Icon name={icons.book_open}/><span>"Logbook"</span>
+  </button>
+}
+
+pub view Ledger() {
+  live book = Logbook(archive.entries)
+  live guesses = @book.guesses()
+
+  <dialog.Dialog class="logbook" aria-label="The logbook" on.close={@is_open = false}>
+    <header>
+      <h2>"The Projectionist's Logbook"</h2>
+      <button autofocus on.click={@is_open = false}>"Close"</button>
+    </header>
+    <archive.Trouble/>
+    if archive.is_loading {
+      <p>"Finding the page…"</p>
+    } else {
+      <h3>"Speed reels"</h3>
+      <Rows guesses={@guesses}/>
+      <h3>"Right calls"</h3>
+      <Tallies calls={@book.calls()}/>
+    }
+  </dialog.Dialog>
+}
+
+data Row { kind: Text, reels: Text, gravity: Text = "", miss: Text = "", trend: List<Text> = [] }
+Row is fields.Fields
+
+fn row(kind: Str, guesses: [Guess]) -> Row {
+  if guesses.is_empty() { return Row { kind, reels: "None yet" } }
+  Row {
+    kind,
+    reels: guesses.size.with_commas(),
+    gravity: words.acceleration(gravity.believed(guesses)),
+    miss: words.percentage(eyesight.typical_miss(guesses)),
+    trend: words.trend(guesses),
+  }
+}
+
+const columns = [
+  data_table.column("kind", "Kind", sortable: false),
+  data_table.column("reels", "Reels", sortable: false),
+  data_table.column("gravity", "Gravity", sortable: false),
+  data_table.column("miss", "Typical miss", sortable: false, cell_class: "wrap"),
+]
+
+view Rows(guesses: List<Guess>) {
+  live rows: List<Row> = [
+    row("Falls", eyesight.of_motion(guesses, :fall)),
+    row("Swings", eyesight.of_motion(guesses, :swing)),
+    row("All", guesses),
+  ]
+  live table = data_table.table(@rows, it => it.kind, columns)
+
+  <data_table.Table table={@table} label="Speed reels" cards={false}>
+    view cell(it, field) {
+      "{@table.cell_text(it, field)}"
+      if field == "miss" {
+        for line in it.trend { " " <small>{line}</small> }
+      }
+    }
+  </data_table.Table>
+}
+
+view Tallies(calls: List<Call>) {
+  <dl class="tallies">
+    for trick in Trick.all {
+      (right, called) = eyesight.tally(calls, trick)
+      <div><dt>{trick.title}</dt><dd>"{right} of {called}"</dd></div>
+    }
+  </dl>
+}
