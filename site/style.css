@@ -260,6 +260,33 @@ dialog.logbook h3 {
 .logbook th { color: var(--faded); font-size: 0.85rem }
 .logbook td small { display: inline-block; margin-inline-start: 0.6rem; color: var(--faded) }
 
+.chart { margin-top: 0.75rem; color: var(--faded); font-size: 0.8rem }
+
+.chart ol {
+  display: flex;
+  height: clamp(6rem, 17svh, 10rem);
+  margin: 0.45rem 0;
+  padding: 0 0.3rem;
+  outline: 0.4rem solid #080605;
+  background: linear-gradient(var(--faded) 0 0) center / 100% 1px no-repeat #080605;
+  list-style: none;
+}
+
+.chart li { position: relative; flex: 1; margin: 0 }
+.chart li > * { position: absolute; left: 50% }
+.chart .stem { width: 1px; background: #5a4830; translate: -50% }
+
+/* Marks shrink as they crowd together, so that none touches the next. */
+.chart .mark { width: min(0.7rem, 90%); translate: -50% -50% }
+.chart :is(.fall, .swing) { aspect-ratio: 1 }
+.chart .fall { border-radius: 50%; background: var(--cream) }
+.chart .swing { background: var(--gold); clip-path: polygon(50% 0, 100% 100%, 0 100%) }
+.chart .true-speed { height: 1px; background: var(--faded) }
+
+.legend { display: flex; flex-wrap: wrap; justify-content: center; gap: 0 1rem }
+.legend span { display: flex; align-items: center; gap: 0.3rem }
+.legend i { width: 0.7rem }
+
 .tallies { display: grid; grid-template-columns: repeat(4, 1fr); gap: 0.5rem; text-align: center }
 .tallies > div { padding: 0.3rem; border-radius: var(--radius); background: #2c2119 }
 .tallies dt { margin: 0; color: var(--faded); font-size: 0.85rem; font-weight: normal }

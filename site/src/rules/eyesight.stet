@@ -6,6 +6,8 @@ import ./reels { Build, Motion }
 // Improvement is judged by this many reels at each end.
 pub const dozen = 12
 
+const most_charted = 60
+
 pub fn of_motion(guesses: [Guess], motion: Motion) -> List<Guess> {
   guesses.filter(guess => guess.reel.setting.motion() == motion)
 }
@@ -23,6 +25,8 @@ pub fn first_and_latest_misses(guesses: [Guess]) -> (F64, F64)? {
   if guesses.size < 2 * dozen { return none }
   (typical_miss(guesses[..dozen]), typical_miss(guesses[guesses.size - dozen..]))
 }
+
+pub fn charted(guesses: [Guess]) -> List<Guess> { guesses[max(0, guesses.size - most_charted)..] }
 
 pub table Trick | title: Str {
   full_size     | "Full size"

@@ -9,6 +9,7 @@ import ../rules/gravity
 import ../rules/logbook { Logbook }
 import ../rules/marks { Call, Guess }
 import ./archive
+import ./chart { Chart }
 import ./words
 
 pub var is_open = false
@@ -36,6 +37,7 @@ pub view Ledger() {
     } else {
       <h3>"Speed reels"</h3>
       <Rows guesses={@guesses}/>
+      <Chart guesses={@guesses}/>
       <h3>"Right calls"</h3>
       <Tallies calls={@book.calls()}/>
     }

@@ -120,6 +120,11 @@ pub fn trend(guesses: [Guess]) -> List<Text> {
   ["First {dozen}: {percentage(first)}", "Latest {dozen}: {percentage(latest)}"]
 }
 
+// As in "A swing, 19% too fast".
+pub fn mark(guess: Guess) -> Text {
+  "A {guess.reel.setting.motion().name}, {speed_error(guess.speed())}"
+}
+
 pub fn boast(finished: Show) -> Text {
   believed = acceleration(gravity.believed(finished.guesses))
   "Pedal the Projector says that I believe in {believed} of gravity. "
