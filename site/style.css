@@ -292,6 +292,8 @@ dialog.logbook h3 {
 .tallies dt { margin: 0; color: var(--faded); font-size: 0.85rem; font-weight: normal }
 .tallies dd { margin: 0; font-size: 1.15rem }
 
+dialog.logbook .clear { display: flex; margin: 0.75rem auto 0; color: var(--faded) }
+
 /* Smaller windows */
 
 @media (max-width: 68rem) {

@@ -1,4 +1,5 @@
 import icons { Icon }
+import widgets/dialog
 import widgets/toasts
 import ./cinema { Cinema }
 import ./film/film
@@ -23,6 +24,9 @@ claim never uses film.shoot except [studio.make_film]
 claim never uses studio.make_film except [Cinema.new, Cinema.go_on]
 claim never uses Cinema.go_on except [game.go_on]
 
+// Nothing is forgotten unless the player has just agreed to it.
+claim before archive.clear() { dialog.confirm returned true }
+
 view Page() {
   <div class="house dark" on.keydown={keys.press(event)}>
     <header>
@@ -43,6 +47,7 @@ view Page() {
     </main>
     if keys.shows_help { <keys.Help/> }
     if ledger.is_open { <Ledger/> }
+    <dialog.ConfirmDialog/>
     <toasts.ToastList/>
   </div>
 }

@@ -1,5 +1,7 @@
-import test_tabs { css, role, wait }
-import ./reader { blank, figures_on, no_calls, open_logbook, read_logbook, store_guess }
+import test_tabs { becomes_true, css, role, wait }
+import ./reader {
+  blank, clear_logbook, figures_on, no_calls, open_logbook, read_logbook, store_guess,
+}
 import ./rules/playbill { Program }
 import ./visitor { answer_rightly, choose, is_seen_before, open_show, play_first_act, play_for_22 }
 
@@ -112,4 +114,68 @@ test "while the logbook is open, no key pedals or answers" {
   expect tab.is_visible("Full size, or a slowed-down model?")
   tab.press("m")
   expect read_logbook(tab)[3] == "0 of 1, 0 of 0, 0 of 0, 0 of 0"
+}
+
+test "an old best stays until the logbook is cleared, and then a show is logged afresh" {
+  set_time_limit(120s)
+  tab = open_show(7)
+  tab.store(:local, "most-stars", "27")
+  tab.reload()
+  expect read_logbook(tab) == blank
+  play_for_22(tab)
+  clear_logbook(tab, "Keep it")
+  expect tab.is_visible("Your best is 27.") and read_logbook(tab) == after_22
+
+  clear_logbook(tab, "Clear it")
+  expect tab.is_visible("You have no best score yet.") and read_logbook(tab) == blank
+  tab.reload()
+  expect read_logbook(tab) == blank
+  play_for_22(tab)
+  expect tab.is_visible("Your best is 22.") and read_logbook(tab) == after_22
+}
+
+test "clearing also forgets what there was no room to save" {
+  set_time_limit(120s)
+  tab = open_show(7)
+  store_guess(tab, 0, :inn, 3)
+  tab.store(:local, "most-stars", each("10", none))
+  tab.set_storage_full(true)
+  play_for_22(tab)
+  clear_logbook(tab, "Clear it")
+  expect tab.is_visible("You have no best score yet.") and read_logbook(tab) == blank
+  tab.reload()
+  expect read_logbook(tab) == blank and tab.stored(:local, "most-stars") is none
+}
+
+test "what can't be read is reported and kept until it's cleared, and the show plays on" {
+  set_time_limit(120s)
+  tab = open_show(7)
+  store_guess(tab, 0, :alley, 0)
+  tab.store_file("logbook/torn", `{"reel":{"num`)
+  tab.reload()
+  play_first_act(tab, [-11])
+  tab.reload()
+  warning = "Some of the logbook couldn't be read. It's kept until you clear it."
+  open_logbook(tab)
+  expect tab.texts(css(".logbook .trouble")) == [warning]
+  expect figures_on(tab)[2] == "All 2 11.7 m/s² 9%"
+  tab.click("Close")
+  expect tab.texts(css(".trouble")) == [warning]
+  expect tab.stored_file("logbook/torn")?.text() == `{"reel":{"num`
+
+  clear_logbook(tab, "Clear it")
+  expect tab.count(css(".trouble")) == 0 and tab.stored_file("logbook/torn") is none
+}
+
+test "clearing in one tab empties the logbook that's open in another, which brings nothing back" {
+  set_time_limit(120s)
+  (one, other) = (open_show(7), open_show(137))
+  play_first_act(one, [-11])
+  open_logbook(one)
+  clear_logbook(other, "Clear it")
+  expect becomes_true(5s, () => figures_on(one) == blank)
+  one.click("Close")
+  one.type("Pace", "-9")
+  choose(one, "That looks natural")
+  expect read_logbook(other)[..2] == ["Falls 1 9.8 m/s² 0%", "Swings None yet"]
 }

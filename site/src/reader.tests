@@ -36,3 +36,10 @@ pub fn store_guess(tab: BrowserTab, number: Int, setting: Setting, error: Int) {
   }
   tab.store_file("logbook/old-{number}", json.encode(entry))
 }
+
+pub fn clear_logbook(tab: BrowserTab, reply: Str) {
+  open_logbook(tab)
+  tab.click("Clear the logbook")
+  tab.click(reply)
+  tab.click("Close")
+}

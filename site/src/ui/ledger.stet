@@ -41,7 +41,23 @@ pub view Ledger() {
       <h3>"Right calls"</h3>
       <Tallies calls={@book.calls()}/>
     }
+    <button class="ghost small clear" disabled={archive.is_loading} on.click={ask_to_clear()}>
+      <Icon name={icons.eraser}/>"Clear the logbook"
+    </button>
   </dialog.Dialog>
+}
+
+action ask_to_clear() {
+  skip if running
+
+  is_sure = await dialog.confirm(
+    "Clear the logbook?",
+    detail: "This forgets every answer, and your best score.",
+    accept: "Clear it",
+    decline: "Keep it",
+    is_destructive: true,
+  )
+  if is_sure { archive.clear() }
 }
 
 data Row { kind: Text, reels: Text, gravity: Text = "", miss: Text = "", trend: List<Text> = [] }
