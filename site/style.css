@@ -204,7 +204,7 @@ figcaption strong { color: var(--cream) }
 button { touch-action: manipulation }
 button.big { min-height: 3.25rem; font-size: 1.1rem; font-weight: bold }
 button.primary { background: var(--gold); color: var(--dark) }
-button.primary:hover { background: #f2cd83 }
+button.primary:enabled:hover { background: #f2cd83 }
 
 .rider { width: 100%; aspect-ratio: 8 / 5 }
 
@@ -292,6 +292,9 @@ dialog.logbook h3 {
 .tallies dt { margin: 0; color: var(--faded); font-size: 0.85rem; font-weight: normal }
 .tallies dd { margin: 0; font-size: 1.15rem }
 
+.drills { display: grid; grid-template-columns: repeat(3, auto); gap: 0.5rem }
+.drills button { padding-inline: 0.3rem }
+dialog.logbook .aside { margin-top: 0.3rem; color: var(--faded); font-size: 0.85rem; text-align: center }
 dialog.logbook .clear { display: flex; margin: 0.75rem auto 0; color: var(--faded) }
 
 /* Smaller windows */

@@ -46,7 +46,9 @@ view Page() {
       <Desk/>
     </main>
     if keys.shows_help { <keys.Help/> }
-    if ledger.is_open { <Ledger/> }
+    if ledger.is_open {
+      <Ledger can_drill={game.show.allows_drill()} on.drill={game.start_drill(value)}/>
+    }
     <dialog.ConfirmDialog/>
     <toasts.ToastList/>
   </div>

@@ -3,8 +3,8 @@ import test_tabs { BrowserTab, css, open_blank_tab, wait }
 import ./rules/playbill { Program }
 
 // Every frame has to be drawn, so the tests take few of them.
-pub fn open_show(number: Int) -> BrowserTab {
-  tab = open_blank_tab()
+pub fn open_show(number: Int, browser: Str = "tab") -> BrowserTab {
+  tab = open_blank_tab(browser: browser)
   tab.set_frame_rate(4)
   tab.visit("/?show={number}")
   tab

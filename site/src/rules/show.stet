@@ -50,6 +50,8 @@ pub fn Show.new(number: Int, drill: Drill? = none) -> Show {
 
 pub spec fn Show.awaits_answer(self) -> Bool { @stage is :pedaling(_) | :judging(_) }
 
+pub fn Show.allows_drill(self) -> Bool { @stage is :title | :credits | :drill_end }
+
 // Moves to the next stage, unless this one is waiting for an answer.
 pub fn Show.go_on(edit self) {
   claim @number == old @number and @drill == old @drill

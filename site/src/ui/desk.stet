@@ -4,6 +4,7 @@ import ../rules/marks { Call, Guess }
 import ../rules/pace
 import ./credits { Ending }
 import ./game
+import ./ledger
 import ./rider { Rider }
 import ./words
 
@@ -38,7 +39,7 @@ pub view Desk() {
         <Onward>"Next"</Onward>
       }
       :credits => <Ending/>
-      :drill_end => {}
+      :drill_end => <DrillEnding/>
     }
   </section>
 }
@@ -107,6 +108,17 @@ view CallReport(call: Call) {
     <p>{words.clue(call.reel.build)}</p>
     <SeenBefore/>
   </div>
+}
+
+view DrillEnding() {
+  <div class="report">
+    <p>"Practice is the only cure for a dreamy eye, or a hasty one."</p>
+    <div class="row">
+      <button on.click={ledger.open()}><Icon name={icons.book_open}/>"Open the logbook"</button>
+      <button on.click={game.start_again()}><Icon name={icons.ticket}/>"Another show"</button>
+    </div>
+  </div>
+  <button class="primary big" autofocus on.click={game.drill_again()}>"Drill again"</button>
 }
 
 view SeenBefore() {

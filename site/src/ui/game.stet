@@ -5,11 +5,15 @@ import ../cinema { Cinema }
 import ../film/film
 import ../rules/marks { Verdict }
 import ../rules/pace { Pace }
+import ../rules/playbill { Drill }
 import ../rules/sitting { Sitting }
 import ../rules/strokes { Strokes }
 import ./archive
 
 const show_numbers = 1_000_000
+
+// Nobody types a drill's number, so there can be too many for one to come up twice.
+const drill_numbers = 1_000_000_000_000_000
 
 // An address such as /?show=7 opens the same twelve reels for everyone.
 pub var cinema = Cinema(router.query("show")?.to_int() else Random.below(show_numbers))
@@ -81,7 +85,19 @@ pub fn start_again() {
 
   // A number in the address would bring the old show back at a reload.
   if router.query("show") is not none { router.replace("./") }
-  @cinema = Cinema(Random.below(show_numbers))
+  start(Random.below(show_numbers), none)
+}
+
+pub fn start_drill(drill: Drill) {
+  if @show.allows_drill() { start(Random.below(drill_numbers), drill) }
+}
+
+pub fn drill_again() {
+  if @cinema.is_settled() and @show.drill is some(drill) { start_drill(drill) }
+}
+
+fn start(number: Int, drill: Drill?) {
+  @cinema = Cinema(number, drill: drill)
   @sitting = Sitting(page.uuid())
   go_on()
 }

@@ -8,6 +8,7 @@ import ../rules/eyesight { Trick }
 import ../rules/gravity
 import ../rules/logbook { Logbook }
 import ../rules/marks { Call, Guess }
+import ../rules/playbill { Drill }
 import ./archive
 import ./chart { Chart }
 import ./words
@@ -22,9 +23,14 @@ pub view LogbookButton() {
   </button>
 }
 
-pub view Ledger() {
+pub view Ledger(can_drill: Bool, on.drill: Drill) {
   live book = Logbook(archive.entries)
   live guesses = @book.guesses()
+
+  fn choose(drill: Drill) {
+    on.drill(drill)
+    @is_open = false
+  }
 
   <dialog.Dialog class="logbook" aria-label="The logbook" on.close={@is_open = false}>
     <header>
@@ -41,6 +47,15 @@ pub view Ledger() {
       <h3>"Right calls"</h3>
       <Tallies calls={@book.calls()}/>
     }
+    <h3>"Drills"</h3>
+    <div class="drills">
+      for drill in Drill.all {
+        <button class="primary" disabled={not can_drill} on.click={choose(drill)}>
+          "Drill {drill.name}"
+        </button>
+      }
+    </div>
+    if not can_drill { <p class="aside">"Drills are offered between shows."</p> }
     <button class="ghost small clear" disabled={archive.is_loading} on.click={ask_to_clear()}>
       <Icon name={icons.eraser}/>"Clear the logbook"
     </button>

@@ -73,6 +73,7 @@ view DrillCard() {
   <article class="intertitle">
     <p class="billing">"The end of the drill"</p>
     <h2>{words.score(game.show)}</h2>
+    <p>"The logbook shows how your eye is coming along."</p>
   </article>
 }
 

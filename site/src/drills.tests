@@ -1,0 +1,131 @@
+import test_tabs { BrowserTab, css, role, wait }
+import ./reader { open_logbook, read_logbook }
+import ./rules/pace
+import ./visitor { choose, is_seen_before, open_show, play_speed_reels }
+
+with test_tabs
+
+fn start_drill(tab: BrowserTab, button: Str) {
+  open_logbook(tab)
+  choose(tab, button)
+}
+
+// A drill's reels can't be known beforehand, so this learns each one's true pace from its report.
+data Played { title: Text, true_pace: Int }
+
+// Plays a drill of speed reels without pedaling.
+fn sit_through(tab: BrowserTab) -> List<Played> {
+  List.filled_by(6, at => {
+    expect tab.is_visible("Reel {at + 1} of 6") and tab.value("Pace") == "0"
+    title = copy tab.texts(css("figcaption strong"))[0]
+    choose(tab, "That looks natural")
+    expect not is_seen_before(tab)
+    (rpm, _) = tab.texts(css("figcaption span"))[1].cut(' ')
+    true_pace = pace.nearest_to(rpm.to_float() else panic("a cadence is a number"))
+    choose(tab, "Next")
+    Played { title, true_pace }
+  })
+}
+
+fn titles(reels: [Played]) -> Text {
+  Set.of(reels.map(reel => reel.title)).keys().sorted().join(", ")
+}
+
+fn offered_drills(tab: BrowserTab) -> Int {
+  open_logbook(tab)
+  count = ["Drill falls", "Drill swings", "Drill models"].count(button => tab.is_enabled(button))
+  tab.click("Close")
+  count
+}
+
+test "a drill of swings has six, and the next has six new ones" {
+  set_time_limit(120s)
+  tab = open_show(7)
+  start_drill(tab, "Drill swings")
+  expect not tab.is_visible(role(:dialog)) and tab.is_focused("That looks natural")
+  expect tab.count(css(".progress li")) == 6
+  first = sit_through(tab)
+  expect titles(first) == "A Windy Night at the Inn, Hanging About"
+  expect first.count(reel => -24 <= reel.true_pace <= -9) == 3
+  expect first.count(reel => 9 <= reel.true_pace <= 24) == 3
+  expect tab.is_visible("0 stars out of 18") and not tab.is_visible("Challenge a friend")
+  expect offered_drills(tab) == 3
+
+  choose(tab, "Drill again")
+  expect offered_drills(tab) == 0
+  second = sit_through(tab)
+  expect titles(second) == titles(first) and second != first
+  rows = read_logbook(tab)
+  expect rows[0] == "Falls None yet" and rows[1].starts_with("Swings 12 ")
+
+  tab.click("Open the logbook")
+  choose(tab, "Drill falls")
+  expect titles(sit_through(tab))
+    == "Cargo Overboard, No Ball Games, This Side Up, Trouble in the Kitchen"
+  choose(tab, "Another show")
+  expect tab.is_visible("Reel 1 of 12")
+}
+
+// With this, every page draws the same random numbers.
+type Loaded {}
+
+Loaded is Random {
+  fn below(self, n: Int) -> Int { 0 }
+
+  fn bytes(self, n: Int) -> List<u8> { List.filled(n, u8(0)) }
+}
+
+test "a perfect drill earns 18 stars, and leaves the best alone" with Random = Loaded {} {
+  set_time_limit(120s)
+  rehearsal = open_show(7, browser: "rehearsal")
+  start_drill(rehearsal, "Drill swings")
+  reels = sit_through(rehearsal)
+  rehearsal.close()
+
+  tab = open_show(7)
+  tab.store(:local, "most-stars", "10")
+  start_drill(tab, "Drill swings")
+  play_speed_reels(tab, reels.map(reel => reel.true_pace))
+  expect tab.is_visible("18 stars out of 18") and tab.stored(:local, "most-stars") == "10"
+  expect read_logbook(tab)[..2] == ["Falls None yet", "Swings 6 9.8 m/s² 0%"]
+}
+
+test "a drill of models goes straight to its six trick reels" {
+  set_time_limit(120s)
+  tab = open_show(7)
+  start_drill(tab, "Drill models")
+  for number in 1..=6 {
+    expect tab.is_visible("Reel {number} of 6") and tab.count(css("input")) == 0
+    choose(tab, "A model")
+    if number < 6 { choose(tab, "Next") }
+  }
+
+  // Pressing Enter twice doesn't skip the last card.
+  tab.press("enter")
+  tab.press("enter")
+  wait(1s)
+  expect tab.is_visible("6 stars out of 12") and tab.stored(:local, "most-stars") is none
+  expect read_logbook(tab)[2..] == ["All None yet", "0 of 3, 1 of 1, 1 of 1, 1 of 1"]
+
+  choose(tab, "Drill again")
+  expect tab.is_visible("Full size, or a slowed-down model?")
+  tab.reload()
+  expect tab.is_visible("Start the show")
+}
+
+test "a show offers drills at its title and its credits, and nowhere between" {
+  set_time_limit(120s)
+  tab = open_show(7)
+  expect offered_drills(tab) == 3
+  var offers = List<Int>()
+  var buttons: List<Text> = ["Start the show"]
+  for _ in 0..6 { buttons += ["That looks natural", "Next"] }
+  buttons.push("Start part two")
+  for _ in 0..6 { buttons += ["A model", "Next"] }
+  for button in buttons {
+    choose(tab, button)
+    offers.push(offered_drills(tab))
+  }
+
+  expect offers == List.filled(25, 0) + [3]
+}
