@@ -53,6 +53,7 @@ test "the help opens by a key or a button, and keeps the keys from the game" {
   tab = open_show(7)
   tab.press("?")
   expect tab.has_text(role(:dialog), "Pedal faster")
+  expect tab.has_text(role(:dialog), "The logbook.") and tab.has_text(role(:dialog), "Drills.")
   tab.press("right")
   tab.press("escape")
   expect tab.value("Pace") == "0" and not tab.is_visible(role(:dialog))

@@ -61,6 +61,17 @@ pub view Help() {
       "A fall of 5 m takes one second, and a fall a quarter as far takes half as long. A 1 m "
       "pendulum goes there and back in two seconds."
     </p>
+    <p>
+      <strong>"The logbook. "</strong>
+      "This browser keeps your first answer to each reel. The logbook gives the gravity that you "
+      "believe in and your typical miss, for falls and for swings, and charts your latest reels. A "
+      "reel that you've answered before isn't logged again, and its show can't set your best score."
+    </p>
+    <p>
+      <strong>"Drills. "</strong>
+      "At the title, the credits or a drill's end, open the logbook to practice falls, swings or "
+      "models. A drill is six fresh reels, which are logged, but it never sets your best score."
+    </p>
     <shortcuts.Sheet commands={commands}/>
   </dialog.Dialog>
 }
