@@ -98,6 +98,7 @@ h1 { color: var(--gold); font-size: 1rem; letter-spacing: 0.12em; text-transform
 .stage > * { width: min(47cqw, (100cqh - 3.75rem) * 4 / 3); margin: 0 }
 .stage > figure { display: flex; flex-direction: column-reverse }
 .stage > :only-child { width: min(94cqw, (100cqh - 3.75rem) * 4 / 3) }
+.stage > :where(.intertitle):only-child { width: min(80cqw, 100cqh - 1rem) }
 
 .screen, .intertitle {
   position: relative;
@@ -246,21 +247,31 @@ dialog.logbook {
 }
 
 dialog.logbook > * { margin: 0 }
-dialog.logbook h2 { font-size: clamp(1.15rem, 5vw, 1.7rem); font-style: italic }
+dialog.logbook h2 { font-size: 1.7rem; font-style: italic }
 
 dialog.logbook h3 {
-  margin-block: 1rem 0.4rem;
+  margin-block: 0.8rem 0.3rem;
   color: var(--gold);
   font-size: 0.8rem;
   letter-spacing: 0.12em;
   text-transform: uppercase;
 }
 
-.logbook :is(th, td) { padding: 0.3rem 0.4rem; background: none; font-size: 0.95rem }
+.logbook :is(th, td) {
+  min-width: 0;
+  height: auto;
+  padding: 0.3rem 0.6rem 0.3rem 0;
+  background: none;
+  font-size: 0.95rem;
+  white-space: normal;
+}
+
+.logbook :is(th, td):last-child { padding-inline-end: 0 }
+.logbook :has(> table) { margin: 0; padding: 0 }
 .logbook th { color: var(--faded); font-size: 0.85rem }
 .logbook td small { display: inline-block; margin-inline-start: 0.6rem; color: var(--faded) }
 
-.chart { margin-top: 0.75rem; color: var(--faded); font-size: 0.8rem }
+.chart { color: var(--faded); font-size: 0.8rem }
 
 .chart ol {
   display: flex;
@@ -330,7 +341,9 @@ dialog.logbook .clear { display: flex; margin: 0.75rem auto 0; color: var(--fade
 
 /* On a phone, either way up, the header's buttons lose their words and the strip of film shrinks. */
 @media (max-width: 34rem), (max-height: 30rem) and (orientation: landscape) {
-  .house > header { padding-inline: 0.75rem }
+  .house > header { column-gap: 0.5rem; padding-inline: 0.75rem }
+  h1 { font-size: clamp(0.75rem, 3.6vw, 1rem); letter-spacing: 0.06em }
+  .tools { gap: 0 }
   .tools span { position: absolute; width: 1px; overflow: hidden; clip-path: inset(50%) }
   .progress { gap: 0.5rem }
   .progress :is(p, .total) { flex: none; min-width: 0 }
@@ -340,12 +353,14 @@ dialog.logbook .clear { display: flex; margin: 0.75rem auto 0; color: var(--fade
 
 @media (max-width: 34rem) {
   :root { --font-size: 15px }
+  h1 { flex: 1 }
   figcaption { height: 1.6rem; font-size: 0.85rem }
   .intertitle h2 { font-size: 8.5cqw }
   .intertitle p { font-size: 4cqw }
   .intertitle .billing { font-size: 3cqw; letter-spacing: 0.04em }
   .credits dl { font-size: 3.8cqw }
-  .logbook td small { display: block; margin: 0; white-space: nowrap }
+  .logbook td small { display: block; margin: 0; font-size: 0.8rem; white-space: nowrap }
+  .logbook td { line-height: 1.2; vertical-align: baseline }
   .tallies { grid-template-columns: 1fr 1fr }
 }
 

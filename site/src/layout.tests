@@ -1,4 +1,5 @@
 import test_tabs { BrowserTab, css }
+import ./reader { open_logbook, store_guess }
 import ./visitor { choose, open_show, play_first_act, play_speed_reels }
 
 with test_tabs
@@ -25,21 +26,38 @@ test "both verdicts are in reach on a small phone that's held upright" {
 const windows = [
   (320, 568), (360, 700), (544, 800), (545, 800), (768, 1024), (961, 1200), (480, 320), (568, 320),
   (667, 375), (740, 360), (844, 390), (1000, 300), (500, 490), (672, 490), (673, 490), (1089, 620),
-  (1920, 1080),
+  (1920, 1080), (390, 760), (1280, 800),
 ]
 
 // The things on the page that someone has to read, watch or press. None is inside another.
 const parts = "h1, .progress > *, .tools button, figcaption > *, .screen, .intertitle, "
-  + ".desk :is(h2, p, button, input, .best, .rider)"
+  + ".desk :is(h2, p, button, input, .best, .rider), .trouble"
+
+const logbook_parts = ".logbook :is(h2, h3, button, th, td, dt, dd, .mark, .aside, .legend > *), "
+  + ".chart > p:not(.legend)"
 
 // The windows in which some part is off to one side, on top of another, or spilling from its card.
 fn misfits(tab: BrowserTab) -> List<(Int, Int)> {
   windows.filter(((width, height)) => {
     tab.resize(width, height)
-    boxes = tab.bounding_boxes(css(parts))
-    is_off_side = boxes.any(box => box.x < 0.0 or box.x + box.width > F64(width))
-    is_covered = boxes.any(box => boxes.count(other => box.overlaps(other)) > 1)
-    is_off_side or is_covered or spills_from_card(tab) or tab.overflows_horizontally(css("html"))
+    are_misplaced(tab, parts, width)
+      or spills_from_card(tab)
+      or tab.overflows_horizontally(css("html"))
+  })
+}
+
+fn are_misplaced(tab: BrowserTab, selector: Str, width: Int) -> Bool {
+  boxes = tab.bounding_boxes(css(selector))
+  is_off_side = boxes.any(box => box.x < 0.0 or box.x + box.width > F64(width))
+  is_covered = boxes.any(box => boxes.count(other => box.overlaps(other)) > 1)
+  is_off_side or is_covered
+}
+
+fn logbook_misfits(tab: BrowserTab) -> List<(Int, Int)> {
+  windows.filter(((width, height)) => {
+    tab.resize(width, height)
+    are_misplaced(tab, logbook_parts, width)
+      or tab.overflows_horizontally(css(".logbook, .logbook :is(:has(> table), td, button)"))
   })
 }
 
@@ -85,4 +103,32 @@ test "every stage of the second act fits in every window, and so do the credits"
     choose(tab, button)
     expect misfits(tab) == []
   }
+}
+
+test "the logbook fits in every window, whether it's empty or has its longest figures" {
+  set_time_limit(120s)
+  tab = open_show(7)
+  choose(tab, "Start the show")
+  open_logbook(tab)
+  expect logbook_misfits(tab) == []
+  for at in 0..70 {
+    store_guess(tab, at, if at % 2 == 0 { :inn } else { :alley }, 54)
+  }
+
+  tab.reload()
+  open_logbook(tab)
+  expect tab.count(css(".mark")) == 60 and logbook_misfits(tab) == []
+}
+
+test "a drill's last card fits in every window, and so does a warning in the header" {
+  set_time_limit(120s)
+  tab = open_show(7)
+  open_logbook(tab)
+  choose(tab, "Drill falls")
+  play_speed_reels(tab, [0, 0, 0, 0, 0, 0])
+  expect tab.is_visible("Drill again") and misfits(tab) == []
+  tab.store_file("logbook/torn", "?")
+  tab.reload()
+  choose(tab, "Start the show")
+  expect tab.count(css(".trouble")) == 1 and misfits(tab) == []
 }

@@ -34,7 +34,7 @@ pub view Ledger(can_drill: Bool, on.drill: Drill) {
 
   <dialog.Dialog class="logbook" aria-label="The logbook" on.close={@is_open = false}>
     <header>
-      <h2>"The Projectionist's Logbook"</h2>
+      <h2>"The Logbook"</h2>
       <button autofocus on.click={@is_open = false}>"Close"</button>
     </header>
     <archive.Trouble/>
@@ -43,6 +43,7 @@ pub view Ledger(can_drill: Bool, on.drill: Drill) {
     } else {
       <h3>"Speed reels"</h3>
       <Rows guesses={@guesses}/>
+      <h3>"Latest reels"</h3>
       <Chart guesses={@guesses}/>
       <h3>"Right calls"</h3>
       <Tallies calls={@book.calls()}/>
@@ -93,7 +94,7 @@ const columns = [
   data_table.column("kind", "Kind", sortable: false),
   data_table.column("reels", "Reels", sortable: false),
   data_table.column("gravity", "Gravity", sortable: false),
-  data_table.column("miss", "Typical miss", sortable: false, cell_class: "wrap"),
+  data_table.column("miss", "Typical miss", sortable: false),
 ]
 
 view Rows(guesses: List<Guess>) {
