@@ -339,6 +339,25 @@ dialog.logbook .clear { display: flex; margin: 0.75rem auto 0; color: var(--fade
   .verdicts { grid-template-columns: 1fr 1fr }
 }
 
+/* On an upright phone, the closing picture takes only the room that the credits leave. */
+@media (max-width: 42rem) and (height >= 44rem) {
+  .stage > article.credits { width: min(94vw, 41svh) }
+
+  .stage > .credits + figure {
+    container-type: size;
+    flex: 1;
+    align-items: center;
+    justify-content: center;
+    width: 94vw;
+    min-height: 9rem;
+  }
+
+  .credits + figure .screen { width: min(100cqw, (100cqh - 1.75rem) * 4 / 3) }
+  main:has(.credits) .desk { grid-template-columns: 5rem 1fr; row-gap: 0.5rem }
+  main:has(.credits) .report :is(p, .best) { font-size: 0.9rem; line-height: 1.25 }
+  main:has(.credits) .report .row { row-gap: 0.35rem }
+}
+
 /* On a phone, either way up, the header's buttons lose their words and the strip of film shrinks. */
 @media (max-width: 34rem), (max-height: 30rem) and (orientation: landscape) {
   .house > header { column-gap: 0.5rem; padding-inline: 0.75rem }
@@ -354,6 +373,7 @@ dialog.logbook .clear { display: flex; margin: 0.75rem auto 0; color: var(--fade
 @media (max-width: 34rem) {
   :root { --font-size: 15px }
   h1 { flex: 1 }
+  .seen { line-height: 1.1 }
   figcaption { height: 1.6rem; font-size: 0.85rem }
   .intertitle h2 { font-size: 8.5cqw }
   .intertitle p { font-size: 4cqw }

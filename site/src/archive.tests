@@ -5,7 +5,7 @@ import ./visitor { answer_rightly, choose, is_seen_before, open_show, play_first
 
 with test_tabs
 
-const no_best = "You'd seen some of this show before, so it can't set the best score."
+const no_best = "With reels seen before, this show can't set the best."
 
 test "a replay earns its stars, but is seen before and can't set the best" {
   set_time_limit(120s)

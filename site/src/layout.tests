@@ -1,6 +1,8 @@
 import test_tabs { BrowserTab, css }
 import ./reader { open_logbook, store_guess }
-import ./visitor { choose, open_show, play_first_act, play_speed_reels }
+import ./visitor {
+  choose, open_show, play_first_act, play_for_22, play_second_act, play_speed_reels,
+}
 
 with test_tabs
 
@@ -131,4 +133,20 @@ test "a drill's last card fits in every window, and so does a warning in the hea
   tab.reload()
   choose(tab, "Start the show")
   expect tab.count(css(".trouble")) == 1 and misfits(tab) == []
+}
+
+test "the credits fit a phone without scrolling, even with all that they may have to say" {
+  set_time_limit(120s)
+  tab = open_show(7)
+  tab.resize(390, 760)
+  play_for_22(tab)
+  expect tab.bounding_box(css(".house")).height <= 760.0
+
+  tab.store_file("logbook/torn", "?")
+  tab.store(:local, "most-stars", none)
+  tab.reload()
+  play_first_act(tab, [0, 0, 0, 0, 0, 0])
+  play_second_act(tab, ["A model", "A model", "A model", "A model", "A model", "A model"])
+  expect tab.count(css(".seen, .trouble")) == 2 and tab.has_text(css(".credits"), "never settled")
+  expect tab.bounding_box(css(".house")).height <= 760.0 and misfits(tab) == []
 }

@@ -155,7 +155,7 @@ test "what can't be read is reported and kept until it's cleared, and the show p
   tab.reload()
   play_first_act(tab, [-11])
   tab.reload()
-  warning = "Some of the logbook couldn't be read. It's kept until you clear it."
+  warning = "Some of the logbook couldn't be read."
   open_logbook(tab)
   expect tab.texts(css(".logbook .trouble")) == [warning]
   expect figures_on(tab)[2] == "All 2 11.7 m/s² 9%"

@@ -28,9 +28,7 @@ pub view Trouble() {
   if @records.is_unavailable {
     <p class="trouble" role="alert">"The logbook couldn't be read."</p>
   } else if not @records.unreadable.is_empty() {
-    <p class="trouble" role="alert">
-      "Some of the logbook couldn't be read. It's kept until you clear it."
-    </p>
+    <p class="trouble" role="alert">"Some of the logbook couldn't be read."</p>
   }
 
   if @records.has_failed {

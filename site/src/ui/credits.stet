@@ -47,7 +47,7 @@ pub view Ending() {
       <span class="best">{words.best_score(archive.best_stars)}</span>
     </div>
     if game.sitting.has_seen_before() {
-      <p class="seen">"You'd seen some of this show before, so it can't set the best score."</p>
+      <p class="seen">"With reels seen before, this show can't set the best."</p>
     }
   </div>
   <button class="primary big" autofocus on.click={game.start_again()}>"Another show"</button>
