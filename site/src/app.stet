@@ -27,6 +27,9 @@ claim never uses Cinema.go_on except [game.go_on]
 // Nothing is forgotten unless the player has just agreed to it.
 claim before archive.clear() { dialog.confirm returned true }
 
+// Only an answer is ever logged.
+claim never uses archive.save except [game.log_new_answer]
+
 view Page() {
   <div class="house dark" on.keydown={keys.press(event)}>
     <header>

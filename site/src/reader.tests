@@ -32,8 +32,12 @@ pub fn store_guess(tab: BrowserTab, number: Int, setting: Setting, error: Int) {
   entry = Entry {
     reel: ReelName { drill: none, number: 1000 + number, place: 0 },
     stamp: Stamp { time: Moment.from_seconds(number), sitting: "old" },
-    answer: :guess(Guess { reel: SpeedReel { setting, seed: 0, true_pace }, pace: true_pace + error }),
+    answer: :guess(Guess {
+      reel: SpeedReel { setting, seed: 0, true_pace },
+      pace: true_pace + error,
+    }),
   }
+
   tab.store_file("logbook/old-{number}", json.encode(entry))
 }
 

@@ -35,8 +35,29 @@ pub fn Logbook.new(saved: [Entry]) -> Logbook {
     }
   }
 
+  in_order = saved.sorted_by(it => it.stamp)
   var entries = List<Entry>(), answered = Set<ReelName>()
-  for entry in saved.sorted_by(it => it.stamp) {
+  for at, entry in in_order {
+    invariant every kept in entries { in_order[..at].has(kept) and answered.has(kept.reel) }
+    invariant every reel in answered {
+      any kept in entries { kept.reel == reel }
+    }
+
+    invariant every kept in entries {
+      every rest in in_order[at..] { kept.stamp <= rest.stamp }
+    }
+
+    invariant every given in in_order[..at] {
+      any kept in entries { kept.reel == given.reel and kept.stamp <= given.stamp }
+    }
+
+    invariant every later in 0..entries.size {
+      every earlier in 0..later {
+        entries[earlier].reel != entries[later].reel
+          and entries[earlier].stamp <= entries[later].stamp
+      }
+    }
+
     if answered.has(entry.reel) { continue }
     answered.add(entry.reel)
     entries.push(entry)

@@ -117,6 +117,15 @@ pub fn Show.reel_number(self) -> Int? {
 // The answer that's being marked, and the reel that it's for.
 pub fn Show.latest_answer(self) -> (ReelName, Answer)? {
   claim (result is not none) == (@stage is :comparing(_) | :unmasking(_))
+  claim if result is some((name, answer)) {
+    name.drill == @drill and name.number == @number and match answer {
+      :guess(guess) => @guesses.last() == guess and @program.speed_reels()[name.place] == guess.reel
+      :call(call) => {
+        @calls.last() == call
+          and @program.trick_reels()[name.place - @program.speed_reels().size] == call.reel
+      }
+    }
+  }
 
   reel = ReelName { drill: @drill, number: @number, place: @guesses.size + @calls.size - 1 }
   match @stage {

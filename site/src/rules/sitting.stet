@@ -39,9 +39,10 @@ pub fn Sitting.check_against(edit self, saved: [Entry]) {
   claim @given.size == old @given.size
   claim every at, was in old @given {
     @given[at].entry == was.entry
-      and @given[at].is_seen_before == (was.is_seen_before or any other in saved {
-        other.reel == was.entry.reel and other.stamp < was.entry.stamp
-      })
+      and @given[at].is_seen_before
+        == (was.is_seen_before or any other in saved {
+          other.reel == was.entry.reel and other.stamp < was.entry.stamp
+        })
   }
 
   for edit mine in @given {

@@ -11,7 +11,9 @@ const best_key = "most-stars"
 live best = storage.slot<Int?>(best_key, none)
 pub live best_stars = @best.value
 
-pub fn save(entry: Entry) { @records.set("{entry.stamp.sitting}-{entry.reel.place}", entry) }
+pub fn save(entry: Entry) {
+  @records.set("{entry.stamp.sitting}-{entry.reel.place}", entry)
+}
 
 pub fn offer_as_best(stars: Int) { @best.change(most => most = max(most else 0, stars)) }
 

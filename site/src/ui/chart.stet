@@ -16,7 +16,11 @@ pub view Chart(guesses: List<Guess>) {
       for at, guess in @charted key at {
         rise = 50.0 * F64(guess.error()) / F64(@reach)
         <li>
-          <span class="stem" style.top="{50.0 - max(rise, 0.0)}%" style.height="{rise.abs()}%"></span>
+          <span
+            class="stem"
+            style.top="{50.0 - max(rise, 0.0)}%"
+            style.height="{rise.abs()}%"
+          ></span>
           <span
             class="mark {guess.reel.setting.motion().name}"
             role="img"
