@@ -4,16 +4,10 @@
 A page test can read a canvas, but not what's on top of one. So this opens the built site in
 Chromium, paints the canvas a flat color, and looks at how much of that reaches a screenshot.
 """
-import functools
-import http.server
-import json
-import os
-import shutil
-import signal
-import subprocess
 import sys
-import tempfile
-import threading
+
+sys.dont_write_bytecode = True
+from support.chromium import site_in_chromium
 
 # The three that the rule was stated for, and then those of layout.tests.
 WINDOWS = [
@@ -98,62 +92,6 @@ async function measure(...pngs) {
 """
 
 
-class Chromium:
-    """One tab, driven by the DevTools protocol over a pair of pipes."""
-
-    def __init__(self, profile):
-        program = (
-            os.environ.get("CHROME_PATH") or os.environ.get("CHROME") or shutil.which("chromium")
-            or shutil.which("google-chrome") or sys.exit("This test needs Chromium.")
-        )
-        flags = ["--headless", "--remote-debugging-pipe", f"--user-data-dir={profile}"]
-        flags += ["--disable-background-networking", "--hide-scrollbars"]
-        if os.environ.get("STET_NO_BROWSER_SANDBOX") or os.geteuid() == 0:
-            flags.append("--no-sandbox")
-
-        # Chromium reads from descriptor 3, and writes to 4.
-        self.process = subprocess.Popen(
-            ["sh", "-c", 'exec "$@" 3<&0 4>&1 </dev/null >/dev/null 2>&1', "sh", program, *flags],
-            stdin=subprocess.PIPE,
-            stdout=subprocess.PIPE,
-        )
-        self.unread, self.last_id, self.session = b"", 0, {}
-        tab = self.call("Target.createTarget", url="about:blank")
-        self.session = self.call("Target.attachToTarget", flatten=True, **tab)
-
-    def call(self, method, **params):
-        self.last_id += 1
-        request = {"id": self.last_id, "method": method, "params": params, **self.session}
-        self.process.stdin.write(json.dumps(request).encode() + b"\0")
-        self.process.stdin.flush()
-        reply = self.wait_for(lambda message: message.get("id") == self.last_id)
-        return reply["result"] if "result" in reply else sys.exit(f"{method}: {reply}")
-
-    def wait_for(self, is_wanted):
-        while True:
-            while b"\0" not in self.unread:
-                self.unread += self.process.stdout.read1() or sys.exit("Chromium has stopped.")
-            text, self.unread = self.unread.split(b"\0", 1)
-            if is_wanted(message := json.loads(text)):
-                return message
-
-    def run(self, function, *arguments):
-        code = f"{function}(...{json.dumps(arguments)})"
-        reply = self.call("Runtime.evaluate", expression=code, awaitPromise=True, returnByValue=True)
-        if "exceptionDetails" in reply:
-            sys.exit(f"{function}: {reply['exceptionDetails']}")
-        return reply["result"].get("value")
-
-    def close(self):
-        self.process.stdin.close()
-        self.process.wait()
-
-
-class Site(http.server.SimpleHTTPRequestHandler):
-    def log_message(self, *_):
-        pass
-
-
 def photograph(browser, color, shows_heads):
     browser.run("paint", color, shows_heads)
     return browser.call("Page.captureScreenshot", optimizeForSpeed=True)["data"]
@@ -172,10 +110,7 @@ def faults_of(browser, stage):
 
 
 def faults_in_show(browser, address):
-    browser.call("Page.enable")
-    browser.call("Page.addScriptToEvaluateOnNewDocument", source=HELPERS)
-    browser.call("Page.navigate", url=address)
-    browser.wait_for(lambda message: message.get("method") == "Page.loadEventFired")
+    browser.open_tab(address, HELPERS)
     browser.run("choose", "Start the show")
     yield from faults_of(browser, "A speed reel")
     browser.run("choose", "That looks natural")
@@ -187,16 +122,8 @@ def faults_in_show(browser, address):
 
 
 def main():
-    signal.alarm(600)  # If this hangs, it ends, and so does Chromium when its pipe closes.
-    files = functools.partial(Site, directory=os.environ["SITE"])
-    server = http.server.ThreadingHTTPServer(("127.0.0.1", 0), files)
-    threading.Thread(target=server.serve_forever, daemon=True).start()
-    with tempfile.TemporaryDirectory(ignore_cleanup_errors=True) as profile:
-        browser = Chromium(profile)
-        try:
-            faults = list(faults_in_show(browser, f"http://127.0.0.1:{server.server_port}/?show=7"))
-        finally:
-            browser.close()
+    with site_in_chromium() as (browser, site):
+        faults = list(faults_in_show(browser, f"{site}/?show=7"))
 
     if faults:
         sys.exit("\n".join(faults))

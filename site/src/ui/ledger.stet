@@ -119,7 +119,7 @@ view Tallies(calls: List<Call>) {
   <dl class="tallies">
     for trick in Trick.all {
       (right, called) = eyesight.tally(calls, trick)
-      <div><dt>{trick.title}</dt><dd>"{right} of {called}"</dd></div>
+      <div><dt>{trick.title}</dt><dd>"{right.with_commas()} of {called.with_commas()}"</dd></div>
     }
   </dl>
 }
