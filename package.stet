@@ -5,7 +5,7 @@ limits site
   may connect to self
   // These two shoot films, so they're kept to the page's state, away from whatever draws.
   only site/src/ui/game may use site/src/cinema.Cinema.new, site/src/cinema.Cinema.go_on
-  // The rider and the pianist know only the pace, so they can't hint at an answer.
+  // The rider, the pianist and the logbook know only the pace, so they can't hint at an answer.
   only site/src/app, site/src/ui/credits, site/src/ui/desk, site/src/ui/keys, site/src/ui/screens may use site/src/ui/game.stet except site/src/ui/game.current_pace
 
 ui site/

@@ -179,3 +179,31 @@ test "clearing in one tab empties the logbook that's open in another, which brin
   choose(one, "That looks natural")
   expect read_logbook(other)[..2] == ["Falls 1 9.8 m/s² 0%", "Swings None yet"]
 }
+
+test "the logbook is the same over any reel that's waiting, at any pace, until it's answered" {
+  set_time_limit(120s)
+  var pages = List<List<Text>>()
+  for (number, pace) in [(7, "0"), (7, "-17"), (137, "-17")] {
+    tab = open_show(number)
+    choose(tab, "Start the show")
+    tab.type("Pace", pace)
+    open_logbook(tab)
+    expect figures_on(tab) == blank and tab.count(css(".mark")) == 0
+    pages.push(tab.texts(css(".logbook")))
+    tab.close()
+  }
+
+  expect pages == List.filled(3, pages[0])
+}
+
+// This is show 1000's first reel, which store_guess names by the number 0.
+test "an earlier answer that comes to light late is the one that counts" {
+  set_time_limit(120s)
+  tab = open_show(1000)
+  choose(tab, "Start the show")
+  choose(tab, "That looks natural")
+  expect not is_seen_before(tab)
+  store_guess(tab, 0, :inn, 6)
+  expect becomes_true(5s, () => is_seen_before(tab))
+  expect read_logbook(tab)[2] == "All 1 13.9 m/s² 19%"
+}
