@@ -24,7 +24,7 @@ title, the credits and a drill's end. Its reels are logged, but it never sets th
 
     stet run --watch    # serves it at http://127.0.0.1:8080, and needs Node 22.15 or later
     stet test           # the page's tests need Chromium
-    stet test --scripts # also takes screenshots, with Python 3.10 or later
+    stet test --scripts # also drives the built site, with Python 3.10 or later
     stet prove
     stet release        # writes the site to site/dist
 
@@ -94,14 +94,34 @@ title, the credits and a drill's end. Its reels are logged, but it never sets th
 
 **Until it's cleared, the logbook holds the first answer to each reel exactly once,** whatever is
 reloaded, replayed or done in another tab.
+- Proved: whatever answers have been saved, the logbook has the earliest for each reel, just once,
+  oldest first, and nothing else. An answer is named for the reel that it was given to, and is
+  passed on to be saved just when the tab knows of none for that reel. Otherwise it's marked as seen
+  before, as it is if an earlier one turns up later, and that mark stays.
+- Proved: a show's stars are offered as the best just when it has reached its credits with no such
+  mark, and a drill's never are. The page clears the logbook only after a yes.
+- Saving and reading are only tested: through reloads, replays, two tabs, clearing, full storage
+  and a damaged record, and on the built site with three tabs that answer at the same instant, and
+  with storage refused. Each answer has a record of its own, so no tab overwrites another's.
+- Tested: the rows, the tallies and where the chart's marks are, and that a logbook of 12,000
+  answers opens within a second.
 
 **The logbook tells nothing about a reel that hasn't been answered.**
+- Checked by the compiler: it reads nothing from ui/game.stet but the pace, and is told only whether
+  a drill may start. Only the step that logs an answer saves an entry.
+- Tested: it's the same over two shows' waiting reels and at the true pace, and while it's open no
+  key pedals or answers.
 
 **Every rule about a show's reels holds for a drill's too.**
+- Proved: a drill is one act, played by the same code as a show, so all that's proved above of an
+  act or a reel covers it. It has no intermission or credits, and ends only after six answers.
+- Tested: its settings and its stars, that no place or setting tells an answer, that each prop is
+  seen where gravity puts it, and whole drills against the plain version of the game.
 
 **The page fits its window.**
 - Tested, in Chromium, for one show: at each kind of stage, in windows from 320 to 1,920 pixels
-  wide, no control, caption or picture is off to one side or on top of another.
+  wide, no control, caption or picture is off to one side or on top of another. The same goes for
+  the logbook and a drill's last card. At 390×760 the credits need no scrolling.
 
 The proofs about the game assume that making a film finishes, and those about the page rely on
 Stet's model of pages. That a reel's speed is between a third of life's and three times it,
@@ -134,20 +154,31 @@ Nobody has listened to the pianist. The tests check only some of its notes, and 
 - A model that's N times smaller and slowed √N times can't be caught by any fall. So two of the
   models are slowed by the wrong amount, and the third is given away by its drops of water, which
   don't shrink. Those splashes are a sketch and not fluid dynamics, and nothing meets air resistance.
+- If two tabs answer a reel before either hears of the other, the device's clock says which was
+  first. The other's report then gains its "Seen before".
+- An answer that can't be read is left out of the figures, while the rest still count and new ones
+  are logged. Its reel counts as fresh, so a replay of that may be logged, and may set the best.
+- An answer that couldn't be saved stays in its tab's logbook, and is tried again with the next.
+- Clearing the logbook doesn't stop the show that's on, and one that has had a "Seen before" still
+  can't set the best.
+- In a drill of falls or swings, the places that are left once each setting has had one are drawn
+  evenly. A drill leaves the address alone, so a reload goes to the title of the show that it names.
+- The chart reaches 12 notches each way, and grows by twelves to take in its worst miss.
 
 ## The code
 
-It's all in site/src, but for test/overlays.py, which looks at what the page lays over the picture.
+It's all in site/src, but for two scripts that drive the built site. test/overlays.py looks at what
+the page lays over the picture, and test/logbook.py tries the logbook on the browser's real storage.
 
 | Where | What |
 |-|-|
-| rules/ | the playbill, the order of a show, stars and gravity |
+| rules/ | the playbill, the order of a show or a drill, stars, gravity, and the logbook and its figures |
 | film/ | falls, swings and splashes, waiting props, what makes a scene fair, and the projector |
 | sets/ | the eight settings, each of which stages a scene from a seed |
 | art/ | drawings, as plain lists of shapes |
 | cinema.stet | the whole game as one value |
-| ui/, app.stet | the page's state, its views, the canvas and the sound |
+| ui/, app.stet | the page's state, what it saves, its views, the canvas and the sound |
 | art/eye.tests | how the tests see a drawing, with its crops and whatever covers it |
 
 Of Stet's own parts, the page uses the look, icons, dialog, toasts, shortcuts and data_table. The
-pace has one thumb, so it's the browser's own slider.
+pace has one thumb, so it's the browser's own slider. Stet has no part for charts.
