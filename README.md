@@ -19,8 +19,16 @@ counts your right calls. A reel that you've answered before still earns stars, b
 its show can't set the best score. If the logbook can't be read or saved, the page says so and plays
 on. What can't be read is kept until you clear the logbook.
 
-**A drill** is six fresh reels of one kind: falls, swings or models. The logbook offers one at the
-title, the credits and a drill's end. Its reels are logged, but it never sets the best score.
+**A drill** is fresh reels of one kind: falls, swings or models. The logbook offers one at the
+title, the credits and a drill's end. Its reels are logged, but it never sets the best score. A
+drill of models has six reels. One of falls or swings has as many as the logbook's "Reels" box asks
+for, which may be 4, 6, 8, 10 or 12, and uses each of its settings at least once. "Drill again"
+repeats the last drill's kind and length, whatever the box holds.
+
+**A question for the owner: should a drill of 5, 7, 9 or 11 reels be allowed?** The ticket for the
+box says "from 4 to 12", but SPEC.md has reels start too fast and too slow in equal numbers, which
+an odd number can't. That rule is kept, so an odd number starts nothing, and the box says what to
+type instead.
 
     stet run --watch    # serves it at http://127.0.0.1:8080, and needs Node 22.15 or later
     stet test           # the page's tests need Chromium
@@ -163,6 +171,8 @@ Nobody has listened to the pianist. The tests check only some of its notes, and 
   can't set the best.
 - In a drill of falls or swings, the places that are left once each setting has had one are drawn
   evenly. A drill leaves the address alone, so a reload goes to the title of the show that it names.
+- The "Reels" box takes a whole number in plain digits, and ignores spaces around it. Its line about
+  what to type shows as soon as it holds anything else, unless it's disabled.
 - The chart reaches 12 notches each way, and grows by twelves to take in its worst miss.
 
 ## The code
