@@ -1,3 +1,6 @@
+import codec
+import json
+import sha256
 import ./marks { Guess }
 
 fn true_paces(seed: Int) -> List<Int> {
@@ -127,4 +130,16 @@ test "show numbers give the reels that they always have" {
   expect true_paces(7) == [-17, -9, -15, 11, 22, 10]
   expect true_paces(137) == [-19, 19, 15, -13, 19, -12]
   expect Program(7, none) == :show(Playbill(7))
+}
+
+// People share show numbers, and logbooks name reels by them, so this sum must never change.
+test "the first thousand shows keep every reel's setting, scene and answer" {
+  var hash = sha256.Sha256()
+  for number in 0..1000 {
+    playbill = Playbill(number)
+    hash.add(json.encode(playbill.first_act.reels) + json.encode(playbill.second_act.reels))
+  }
+
+  expect codec.hex(hash.digest())
+    == "0ce1d87ff52497b6eca1bb7d3e7c5ff2c44a632ba4d1a04c359f30dfa64d4b0e"
 }
