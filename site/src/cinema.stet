@@ -3,7 +3,7 @@ import ./film/film
 import ./film/projector { Projector }
 import ./rules/marks { Verdict }
 import ./rules/pace { Pace }
-import ./rules/playbill { Drill }
+import ./rules/playbill { DrillPlan }
 import ./rules/reels { Build, Model, SpeedReel, TrickReel }
 import ./rules/show { Show }
 import ./sets/studio
@@ -55,7 +55,7 @@ spec fn plays_trick_reel(projector: Projector, reel: TrickReel) -> Bool {
 }
 
 // The title plays a practice film, which isn't scored and opens at its natural speed.
-pub fn Cinema.new(seed: Int, drill: Drill? = none) -> Cinema {
+pub fn Cinema.new(seed: Int, drill: DrillPlan? = none) -> Cinema {
   claim film.shoot.calls.size <= 1
 
   practice = Projector(Frozen.of(studio.make_film(:alley, seed)))

@@ -193,11 +193,13 @@ test "whatever a reel's answer is, its props are let go and it loops at the same
   expect timetable(thread_speed_reel(SpeedReel { setting, seed, true_pace }), pedaled) == honest
 }
 
-// The game as README.md tells it, with no projectors. Stage 0 is the title, 1 to 12 are the speed
-// reels' questions and answers, 13 is the intermission, 14 to 25 are the trick reels', and 26 is
-// the credits. A drill skips the intermission and the act that it lacks.
+// The game as README.md tells it, with no projectors. Stage 0 is the title, 1 to 24 are the speed
+// reels' questions and answers, 25 is the intermission, 26 to 37 are the trick reels', and 38 is
+// the credits. It skips the speed reels past `speed_reels`, and a drill skips the intermission and
+// the act that it lacks.
 data PlainGame {
   program: Program,
+  speed_reels: Int,
   stage: Int = 0,
   pace: Int = 0,
   seconds: F64 = 0.5,
@@ -208,11 +210,11 @@ data PlainGame {
 type Step = wait(eighths: u8) | pedal(Pace) | guess | call(Verdict) | go_on
 
 fn PlainGame.speed_reel(self) -> SpeedReel? {
-  if 1 <= @stage <= 12 { @program.speed_reels()[(@stage - 1) / 2] } else { none }
+  if 1 <= @stage <= 24 { @program.speed_reels()[(@stage - 1) / 2] } else { none }
 }
 
 fn PlainGame.trick_reel(self) -> TrickReel? {
-  if 14 <= @stage <= 25 { @program.trick_reels()[(@stage - 14) / 2] } else { none }
+  if 26 <= @stage <= 37 { @program.trick_reels()[(@stage - 26) / 2] } else { none }
 }
 
 fn PlainGame.wants_guess(self) -> Bool { @speed_reel() is not none and @stage % 2 == 1 }
@@ -230,8 +232,9 @@ fn PlainGame.speed(self) -> F64 {
 fn PlainGame.advance(edit self, stars: Int) {
   self = PlainGame { ..self, stage: @stage + 1, seconds: 0.0, film_seconds: 0.0 }
   @stars += stars
-  if @program is :speed_drill(_) and @stage == 13 { @stage = 26 }
-  if @program is :model_drill(_) and @stage == 1 { @stage = 14 }
+  if @stage == 2 * @speed_reels + 1 { @stage = 25 }
+  if @program is :speed_drill(_) and @stage == 25 { @stage = 38 }
+  if @program is :model_drill(_) and @stage == 25 { @stage = 26 }
 }
 
 fn PlainGame.follow(edit self, step: Step) {
@@ -254,7 +257,7 @@ fn PlainGame.follow(edit self, step: Step) {
       is_right = (verdict == :full_size) == (@trick_reel()?.build == some(:full_size))
       @advance(if is_right { 2 } else { 0 })
     }
-    :go_on => if not @wants_guess() and not @wants_call() and @stage < 26 {
+    :go_on => if not @wants_guess() and not @wants_call() and @stage < 38 {
       @advance(0)
       @pace = 0
     }
@@ -274,9 +277,9 @@ fn take_step(edit cinema: Cinema, edit plain: PlainGame, step: Step) {
   expect cinema.show.stars() == plain.stars and cinema.projector.pace == plain.pace
   expect (cinema.show.stage is :pedaling(_)) == plain.wants_guess()
   expect (cinema.show.stage is :judging(_)) == plain.wants_call()
-  expect (cinema.show.stage == :credits) == (plain.stage == 26 and plain.program is :show(_))
-  expect (cinema.show.stage == :drill_end) == (plain.stage == 26 and plain.program is not :show(_))
-  if plain.stage < 26 {
+  expect (cinema.show.stage == :credits) == (plain.stage == 38 and plain.program is :show(_))
+  expect (cinema.show.stage == :drill_end) == (plain.stage == 38 and plain.program is not :show(_))
+  if plain.stage < 38 {
     // The film is a loop, so a playhead that's just short of its end is next to one at its start.
     lead = (cinema.projector.playhead - plain.film_seconds + 4.5).floor_mod(9.0) - 4.5
     expect lead.abs() < 1e-6 and speed_on_screen(cinema).is_near(plain.speed(), 1e-12)
@@ -286,9 +289,16 @@ fn take_step(edit cinema: Cinema, edit plain: PlainGame, step: Step) {
 type Steps = List<Step> where it.size <= 8
 
 // The same steps are tried over and over, so that they meet each kind of stage.
-fn play_both(seed: Int, drill: Drill?, steps: Steps) {
-  var cinema = Cinema(seed, drill: drill), plain = PlainGame { program: Program(seed, drill) }
-  while plain.stage < 26 {
+fn play_both(seed: Int, drill: DrillPlan?, steps: Steps) {
+  speed_reels = match drill {
+    none => 6
+    some(:falls(asked)) | some(:swings(asked)) => asked
+    some(:models) => 0
+  }
+
+  var cinema = Cinema(seed, drill: drill)
+  var plain = PlainGame { program: Program(seed, drill), speed_reels }
+  while plain.stage < 38 {
     for step in steps + [:wait(4), :guess, :call(:model), :go_on] {
       take_step(edit cinema, edit plain, step)
     }
@@ -300,7 +310,7 @@ test "a whole show agrees with a plain version of the game" (seed: Int, steps: S
   play_both(seed, none, steps)
 }
 
-test "so does a whole drill" (seed: Int, drill: Drill, steps: Steps) {
+test "so does a whole drill" (seed: Int, drill: DrillPlan, steps: Steps) {
   set_time_limit(120s)
   play_both(seed, drill, steps)
 }

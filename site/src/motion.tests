@@ -6,7 +6,7 @@ import ./art/reading { dots_in }
 import ./cinema { Cinema }
 import ./film/point { Point, point }
 import ./film/stunts { Fall, Prop, Swing }
-import ./rules/playbill { Drill }
+import ./rules/playbill { DrillPlan }
 import ./screening { in_picture, life_second, meter, openings, played }
 import ./ui/feed { Feed }
 
@@ -65,7 +65,7 @@ test "every prop of every reel is seen all through its fall or its swing" (seed:
   expect_props_in_sight(openings(seed))
 }
 
-test "so is every prop of a drill" (seed: Int, drill: Drill) {
+test "so is every prop of a drill" (seed: Int, drill: DrillPlan) {
   set_time_limit(120s)
   expect_props_in_sight(openings(seed, drill: drill))
 }

@@ -1,10 +1,10 @@
 // Steps that the tests of the picture share.
 import ./cinema { Cinema }
 import ./film/point { Point, point }
-import ./rules/playbill { Drill }
+import ./rules/playbill { DrillPlan }
 
-// Each of a show's twelve reels, or a drill's six, as it opens, before it has been answered.
-pub fn openings(seed: Int, drill: Drill? = none) -> List<Cinema> {
+// Each of a show's twelve reels, or of a drill's, as it opens, before it has been answered.
+pub fn openings(seed: Int, drill: DrillPlan? = none) -> List<Cinema> {
   var now = Cinema(seed, drill: drill), found = List<Cinema>()
   while now.show.stage is not :credits | :drill_end {
     if now.show.stage is :pedaling(_) | :judging(_) { found.push(now) }
@@ -16,7 +16,7 @@ pub fn openings(seed: Int, drill: Drill? = none) -> List<Cinema> {
     }
   }
 
-  expect found.size == if drill is none { 12 } else { 6 }
+  expect found.size == (drill?.length() else 12)
   found
 }
 

@@ -1,10 +1,17 @@
-// The twelve reels of one show, or the six of a drill, which are drawn from a seed.
+// The twelve reels of one show, or those of a drill, which are drawn from a seed.
 import json { Json }
 import random { Rng }
 import ./pace { Pace }
 import ./reels { Build, Model, Motion, Setting, SpeedReel, TrickReel }
 
+// In a show, and in a drill of models.
 pub const reels_per_act = 6
+
+pub const shortest_drill = 4
+pub const longest_drill = 12
+
+// A number of speed reels. An odd one couldn't start too fast and too slow in equal numbers.
+pub type ActLength = Int where shortest_drill <= it <= longest_drill and it % 2 == 0
 
 // How many notches a speed reel starts from its true pace.
 pub const nearest_start = 9
@@ -14,7 +21,8 @@ const scene_seeds = 1_000_000
 
 const first_act_settings: [Setting; 6] = [:kitchen, :inn, :alley, :warehouse, :clock_tower, :harbor]
 
-pub data Playbill { first_act: FirstAct, second_act: SecondAct }
+pub type Playbill { pub readonly first_act: FirstAct, pub readonly second_act: SecondAct }
+  claim @first_act.reels.size == reels_per_act
 
 pub fn Playbill.new(seed: Int) -> Playbill {
   var rng = random.new(seed)
@@ -24,19 +32,32 @@ pub fn Playbill.new(seed: Int) -> Playbill {
 pub type Drill = falls | swings | models
 pub Drill is Json
 
+// A drill as it's asked for. The logbook saves only its kind.
+pub type DrillPlan = falls(ActLength) | swings(ActLength) | models
+
+pub table DrillPlan.kind(self) -> Drill {
+  :falls(_)  => :falls
+  :swings(_) => :swings
+  :models    => :models
+}
+
+pub fn DrillPlan.length(self) -> Int {
+  if self is :falls(length) | :swings(length) { length } else { reels_per_act }
+}
+
 // A drill is a single act, so whatever is claimed of an act holds for a drill too.
 pub type Program = show(Playbill) | speed_drill(FirstAct) | model_drill(SecondAct)
 
-pub fn Program.new(seed: Int, drill: Drill?) -> Program {
+pub fn Program.new(seed: Int, drill: DrillPlan?) -> Program {
   claim (result is :show(_)) == (drill is none)
 
-  kind = drill else return :show(Playbill(seed))
+  plan = drill else return :show(Playbill(seed))
 
   // A stream of its own keeps a drill from telling anything about the show that has its seed.
-  var rng = random.stream(seed, 1 + Int(kind))
-  match kind {
-    :falls => :speed_drill(FirstAct.drilling(edit rng, :fall))
-    :swings => :speed_drill(FirstAct.drilling(edit rng, :swing))
+  var rng = random.stream(seed, 1 + Int(plan.kind()))
+  match plan {
+    :falls(length) => :speed_drill(FirstAct.drilling(edit rng, :fall, length))
+    :swings(length) => :speed_drill(FirstAct.drilling(edit rng, :swing, length))
     :models => :model_drill(SecondAct(edit rng))
   }
 }
@@ -58,41 +79,35 @@ pub fn Program.trick_reels(self) -> List<TrickReel> {
 }
 
 pub type FirstAct { pub readonly reels: List<SpeedReel> }
-  claim @reels.size == reels_per_act
   // Reels start too fast and too slow in equal numbers.
-  claim @reels.count(reel => reel.opening_tempo() == :too_fast) == 3
-  claim @reels.count(reel => reel.opening_tempo() == :too_slow) == 3
+  claim 2 * @reels.count(reel => reel.opening_tempo() == :too_fast) == @reels.size
+  claim 2 * @reels.count(reel => reel.opening_tempo() == :too_slow) == @reels.size
   // Every reel needs pedaling, and can be overshot.
   claim every reel in @reels { nearest_start <= reel.true_pace.abs() <= farthest_start }
 
-fn FirstAct.new(edit rng: Rng, take settings: [Setting; 6]) -> FirstAct {
+// It has a reel for each of the settings.
+fn FirstAct.new(edit rng: Rng, take settings: List<Setting>) -> FirstAct {
+  proved require settings.size % 2 == 0
+
   rng.shuffle(edit settings)
 
   // Each distance is drawn on its own, so that earlier answers don't tell a later one.
-  distances = List.filled_by(reels_per_act, _ => rng.between(nearest_start, farthest_start))
-  var reels: List<SpeedReel> = [
-    speed_reel(edit rng, settings[0], distances[0]),
-    speed_reel(edit rng, settings[1], -distances[1]),
-    speed_reel(edit rng, settings[2], distances[2]),
-    speed_reel(edit rng, settings[3], -distances[3]),
-    speed_reel(edit rng, settings[4], distances[4]),
-    speed_reel(edit rng, settings[5], -distances[5]),
-  ]
-  prove reels.count(reel => reel.opening_tempo() == :too_fast) == 3
-  prove reels.count(reel => reel.opening_tempo() == :too_slow) == 3
+  distances = List.filled_by(settings.size, _ => rng.between(nearest_start, farthest_start))
+  var reels = List<SpeedReel>()
+  for at, setting in settings {
+    true_pace = if at % 2 == 0 { distances[at] } else { -distances[at] }
+    reels.push(speed_reel(edit rng, setting, true_pace))
+  }
+
   rng.shuffle(edit reels)
   FirstAct { reels }
 }
 
 // Each setting that has this motion comes up once, and takes its chance for the other places.
-fn FirstAct.drilling(edit rng: Rng, motion: Motion) -> FirstAct {
+fn FirstAct.drilling(edit rng: Rng, motion: Motion, length: ActLength) -> FirstAct {
   fitting = first_act_settings.filter(setting => setting.motion() == motion)
-  var settings = first_act_settings
-  for edit setting in settings {
-    if setting.motion() != motion { setting = fitting[rng.below(fitting.size)] }
-  }
-
-  FirstAct(edit rng, settings)
+  repeats = List.filled_by(length - fitting.size, _ => fitting[rng.below(fitting.size)])
+  FirstAct(edit rng, fitting + repeats)
 }
 
 fn speed_reel(edit rng: Rng, setting: Setting, true_pace: Pace) -> SpeedReel {

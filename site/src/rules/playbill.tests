@@ -82,28 +82,36 @@ test "a reel's setting doesn't give away its answer" {
 
 fn is_about_half(part: Int, whole: Int) -> Bool { 4 * whole <= 10 * part <= 6 * whole }
 
-fn drill_reels(seed: Int, drill: Drill) -> List<SpeedReel> { Program(seed, drill).speed_reels() }
+fn drill_reels(seed: Int, drill: DrillPlan) -> List<SpeedReel> {
+  Program(seed, drill).speed_reels()
+}
 
-test "a speed drill has six reels, in all of its own settings and no other" (seed: Int) {
-  (drill, expected) =
-    each((Drill.falls, "alley harbor kitchen warehouse"), (Drill.swings, "clock_tower inn"))
+test "a speed drill is as long as asked, in all of its own settings and no other" (seed: Int) {
+  length = each(4, 6, 8, 10, 12)
+  (drill, expected) = each(
+    (DrillPlan.falls(length), "alley harbor kitchen warehouse"),
+    (DrillPlan.swings(length), "clock_tower inn"),
+  )
   names = drill_reels(seed, drill).map(reel => reel.setting.name)
-  expect names.size == 6 and Program(seed, drill).trick_reels().is_empty()
+  expect names.size == length and Program(seed, drill).trick_reels().is_empty()
   expect names.all(name => expected.contains(name))
   expect expected.words().all(name => names.has(name))
 }
 
-test "a speed drill starts three reels too fast and three too slow, by 9 to 24" (seed: Int) {
-  sorted = drill_reels(seed, each(:falls, :swings)).map(reel => Int(reel.true_pace)).sorted()
-  expect -24 <= sorted[0] and sorted[2] <= -9 and 9 <= sorted[3] and sorted[5] <= 24
+test "a speed drill starts half its reels too fast and half too slow, by 9 to 24" (seed: Int) {
+  length = each(4, 6, 8, 10, 12)
+  reels = drill_reels(seed, each(:falls(length), :swings(length)))
+  expect reels.count(reel => -24 <= reel.true_pace <= -9) == length / 2
+  expect reels.count(reel => 9 <= reel.true_pace <= 24) == length / 2
 }
 
 test "in a speed drill, a reel's place, its setting and a repeat of that tell nothing" {
-  drill = each(Drill.falls, Drill.swings)
+  length = each(4, 6, 8, 10, 12)
+  (drill, settings) = each((DrillPlan.falls(length), 4), (DrillPlan.swings(length), 2))
   acts = List.filled_by(800, seed => drill_reels(seed, drill))
-  for at in 0..reels_per_act {
+  for at in 0..length {
     expect is_about_half(acts.count(act => act[at].true_pace > 0), acts.size)
-    expect Set.of(acts.map(act => act[at].setting)).size == if drill == :falls { 4 } else { 2 }
+    expect Set.of(acts.map(act => act[at].setting)).size == settings
     expect Set.of(acts.map(act => act[at].true_pace)).size == 32
   }
 
@@ -112,10 +120,14 @@ test "in a speed drill, a reel's place, its setting and a repeat of that tell no
     expect is_about_half(reels.count(reel => reel.true_pace > 0), reels.size)
   }
 
-  // Two of the other five reels go the first one's way, whether or not they share its setting.
+  // A drill of four falls has no setting twice.
   twins = acts.filter(act => act[0].setting == act[1].setting)
+  expect twins.is_empty() == (length == settings)
+  if twins.is_empty() { return }
+
+  // Just under half of the others go the first reel's way, whether or not they share its setting.
   alike = twins.count(act => act[0].opening_tempo() == act[1].opening_tempo())
-  expect (F64(alike) / F64(twins.size)).is_near(0.4, 0.1)
+  expect (F64(alike) / F64(twins.size)).is_near(F64(length / 2 - 1) / F64(length - 1), 0.1)
 }
 
 test "the models drill is a second act, and no drill has its seed's show's reels" (seed: Int) {
@@ -123,7 +135,9 @@ test "the models drill is a second act, and no drill has its seed's show's reels
   expect drill.speed_reels().is_empty() and drill.trick_reels().size == 6
   expect drill.trick_reels().count(reel => reel.build == :full_size) == 3
   expect drill.trick_reels().all(reel => not playbill.second_act.reels.has(reel))
-  expect drill_reels(seed, each(:falls, :swings)).all(it => not playbill.first_act.reels.has(it))
+  length = each(4, 6, 8, 10, 12)
+  reels = drill_reels(seed, each(:falls(length), :swings(length)))
+  expect reels.all(reel => not playbill.first_act.reels.has(reel))
 }
 
 test "show numbers give the reels that they always have" {

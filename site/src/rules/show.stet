@@ -2,7 +2,7 @@
 import ./logbook { ReelName }
 import ./marks { Answer, Call, Guess, Verdict }
 import ./pace { Pace }
-import ./playbill { Drill, Program, reels_per_act }
+import ./playbill { DrillPlan, Program, reels_per_act }
 import ./reels { SpeedReel, TrickReel }
 
 pub type Stage =
@@ -18,7 +18,7 @@ pub type Stage =
 // The reels are drawn from `number`.
 pub type Show {
   pub readonly number: Int,
-  pub readonly drill: Drill?,
+  pub readonly drill: DrillPlan?,
   pub readonly program: Program,
   pub readonly stage: Stage,
   pub readonly guesses: List<Guess>,
@@ -41,10 +41,10 @@ pub type Show {
     }
     :unmasking(call) => @guesses.size == @program.speed_reels().size and @calls.last() == call
     :credits => @drill is none and @guesses.size == reels_per_act and @calls.size == reels_per_act
-    :drill_end => @drill is not none and @guesses.size + @calls.size == reels_per_act
+    :drill_end => @drill is some(plan) and @guesses.size + @calls.size == plan.length()
   }
 
-pub fn Show.new(number: Int, drill: Drill? = none) -> Show {
+pub fn Show.new(number: Int, drill: DrillPlan? = none) -> Show {
   Show { number, drill, program: Program(number, drill), stage: :title, guesses: [], calls: [] }
 }
 
@@ -118,7 +118,7 @@ pub fn Show.reel_number(self) -> Int? {
 pub fn Show.latest_answer(self) -> (ReelName, Answer)? {
   claim (result is not none) == (@stage is :comparing(_) | :unmasking(_))
   claim if result is some((name, answer)) {
-    name.drill == @drill and name.number == @number and match answer {
+    name.drill == @drill?.kind() and name.number == @number and match answer {
       :guess(guess) => @guesses.last() == guess and @program.speed_reels()[name.place] == guess.reel
       :call(call) => {
         @calls.last() == call
@@ -127,7 +127,8 @@ pub fn Show.latest_answer(self) -> (ReelName, Answer)? {
     }
   }
 
-  reel = ReelName { drill: @drill, number: @number, place: @guesses.size + @calls.size - 1 }
+  place = @guesses.size + @calls.size - 1
+  reel = ReelName { drill: @drill?.kind(), number: @number, place }
   match @stage {
     :comparing(guess) => (reel, :guess(guess))
     :unmasking(call) => (reel, :call(call))

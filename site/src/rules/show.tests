@@ -34,12 +34,17 @@ test "a reel can't be skipped, answered twice or given the other act's answer" {
   expect show.guesses.map(guess => guess.pace) == [4]
 }
 
-test "a perfect drill passes through six reels and no intermission" (seed: Int) {
-  (drill, most) = each((Drill.falls, 18), (Drill.swings, 18), (Drill.models, 12))
+test "a perfect drill passes through all its reels and no intermission" (seed: Int) {
+  asked = each(4, 6, 8, 10, 12)
+  (drill, length, most) = each(
+    (DrillPlan.falls(asked), asked, 3 * asked),
+    (DrillPlan.swings(asked), asked, 3 * asked),
+    (DrillPlan.models, 6, 12),
+  )
   var show = Show(seed, drill: drill)
-  for number in 1..=6 {
+  for number in 1..=length {
     show.go_on()
-    expect show.reel_number() == number and show.reel_count() == 6
+    expect show.reel_number() == number and show.reel_count() == length
     match copy show.stage {
       :pedaling(reel) => show.guess(reel.true_pace)
       :judging(reel) => show.call(right_verdict(reel))

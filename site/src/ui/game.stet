@@ -5,7 +5,7 @@ import ../cinema { Cinema }
 import ../film/film
 import ../rules/marks { Verdict }
 import ../rules/pace { Pace }
-import ../rules/playbill { Drill }
+import ../rules/playbill { DrillPlan }
 import ../rules/sitting { Sitting }
 import ../rules/strokes { Strokes }
 import ./archive
@@ -88,7 +88,7 @@ pub fn start_again() {
   start(Random.below(show_numbers), none)
 }
 
-pub fn start_drill(drill: Drill) {
+pub fn start_drill(drill: DrillPlan) {
   if @show.allows_drill() { start(Random.below(drill_numbers), drill) }
 }
 
@@ -96,7 +96,7 @@ pub fn drill_again() {
   if @cinema.is_settled() and @show.drill is some(drill) { start_drill(drill) }
 }
 
-fn start(number: Int, drill: Drill?) {
+fn start(number: Int, drill: DrillPlan?) {
   @cinema = Cinema(number, drill: drill)
   @sitting = Sitting(page.uuid())
   go_on()

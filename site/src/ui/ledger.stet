@@ -8,7 +8,7 @@ import ../rules/eyesight { Trick }
 import ../rules/gravity
 import ../rules/logbook { Logbook }
 import ../rules/marks { Call, Guess }
-import ../rules/playbill { Drill }
+import ../rules/playbill { Drill, DrillPlan, reels_per_act }
 import ./archive
 import ./chart { Chart }
 import ./words
@@ -23,12 +23,16 @@ pub view LogbookButton() {
   </button>
 }
 
-pub view Ledger(can_drill: Bool, on.drill: Drill) {
+pub view Ledger(can_drill: Bool, on.drill: DrillPlan) {
   live book = Logbook(archive.entries)
   live guesses = @book.guesses()
 
   fn choose(drill: Drill) {
-    on.drill(drill)
+    on.drill(match drill {
+      :falls => :falls(reels_per_act)
+      :swings => :swings(reels_per_act)
+      :models => :models
+    })
     @is_open = false
   }
 
