@@ -303,7 +303,25 @@ dialog.logbook h3 {
 .tallies dt { margin: 0; color: var(--faded); font-size: 0.85rem; font-weight: normal }
 .tallies dd { margin: 0; font-size: 1.15rem }
 
-.drills { display: grid; grid-template-columns: repeat(3, auto); gap: 0.5rem }
+/* The box shares a panel with the two buttons that it's for. */
+.drills { display: grid; grid-template-columns: 2fr 1fr; gap: 0.5rem }
+
+.drills > div {
+  display: grid;
+  grid-template: 1fr auto / 1fr 1fr;
+  align-items: center;
+  gap: 0.4rem 0.5rem;
+  padding: 0.4rem 0.5rem 0.5rem;
+  border-radius: var(--radius);
+  background: #2c2119;
+}
+
+.drills > .models { grid-template-columns: 1fr; text-align: center }
+.drills .length { grid-column: 1 / -1 }
+.drills :is(.length, label) { display: flex; align-items: center; gap: 0.5rem }
+.drills input { width: 3.25rem; background: var(--dark); text-align: center }
+.drills p { color: var(--faded); font-size: 0.85rem; line-height: 1.15 }
+.drills .retype { color: #f0a58a }
 .drills button { padding-inline: 0.3rem }
 dialog.logbook .aside { margin-top: 0.3rem; color: var(--faded); font-size: 0.85rem; text-align: center }
 dialog.logbook .clear { display: flex; margin: 0.75rem auto 0; color: var(--faded) }
@@ -382,6 +400,8 @@ dialog.logbook .clear { display: flex; margin: 0.75rem auto 0; color: var(--fade
   .logbook td small { display: block; margin: 0; font-size: 0.8rem; white-space: nowrap }
   .logbook td { line-height: 1.2; vertical-align: baseline }
   .tallies { grid-template-columns: 1fr 1fr }
+  .drills { grid-template-columns: 1fr }
+  .drills > .models { grid-template: auto / 1fr 1fr; padding-top: 0.5rem }
 }
 
 /* On a phone that's held sideways, the desk goes beside the stage. */

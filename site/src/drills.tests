@@ -10,13 +10,19 @@ fn start_drill(tab: BrowserTab, button: Str) {
   choose(tab, button)
 }
 
+fn start_drill_of(tab: BrowserTab, typed: Str, button: Str) {
+  open_logbook(tab)
+  tab.type("Reels", typed)
+  choose(tab, button)
+}
+
 // A drill's reels can't be known beforehand, so this learns each one's true pace from its report.
 data Played { title: Text, true_pace: Int }
 
 // Plays a drill of speed reels without pedaling.
-fn sit_through(tab: BrowserTab) -> List<Played> {
-  List.filled_by(6, at => {
-    expect tab.is_visible("Reel {at + 1} of 6") and tab.value("Pace") == "0"
+fn sit_through(tab: BrowserTab, length: Int = 6) -> List<Played> {
+  List.filled_by(length, at => {
+    expect tab.is_visible("Reel {at + 1} of {length}") and tab.value("Pace") == "0"
     title = copy tab.texts(css("figcaption strong"))[0]
     choose(tab, "That looks natural")
     expect not is_seen_before(tab)
@@ -34,6 +40,7 @@ fn titles(reels: [Played]) -> Text {
 fn offered_drills(tab: BrowserTab) -> Int {
   open_logbook(tab)
   count = ["Drill falls", "Drill swings", "Drill models"].count(button => tab.is_enabled(button))
+  expect tab.is_disabled("Reels") == (count == 0)
   tab.click("Close")
   count
 }
@@ -41,7 +48,9 @@ fn offered_drills(tab: BrowserTab) -> Int {
 test "a drill of swings has six, and the next has six new ones" {
   set_time_limit(120s)
   tab = open_show(7)
-  start_drill(tab, "Drill swings")
+  open_logbook(tab)
+  expect tab.value("Reels") == "6"
+  choose(tab, "Drill swings")
   expect not tab.is_visible(role(:dialog)) and tab.is_focused("That looks natural")
   expect tab.count(css(".progress li")) == 6
   first = sit_through(tab)
@@ -128,4 +137,93 @@ test "a show offers drills at its title and its credits, and nowhere between" {
   }
 
   expect offers == List.filled(25, 0) + [3]
+}
+
+test "a drill of four falls has each setting once" with Random = Loaded {} {
+  set_time_limit(120s)
+  rehearsal = open_show(7, browser: "rehearsal")
+  start_drill_of(rehearsal, "4", "Drill falls")
+  reels = sit_through(rehearsal, length: 4)
+  expect titles(reels) == "Cargo Overboard, No Ball Games, This Side Up, Trouble in the Kitchen"
+  rehearsal.close()
+
+  tab = open_show(7)
+  start_drill_of(tab, "4", "Drill falls")
+  expect tab.is_visible("Reel 1 of 4") and tab.count(css(".progress li")) == 4
+  play_speed_reels(tab, reels.map(reel => reel.true_pace))
+  expect tab.is_visible("12 stars out of 12") and tab.stored(:local, "most-stars") is none
+  expect read_logbook(tab)[..2] == ["Falls 4 9.8 m/s² 0%", "Swings None yet"]
+}
+
+test "Drill again repeats the drill that has ended, whatever the box now holds" {
+  set_time_limit(120s)
+  tab = open_show(7)
+  start_drill_of(tab, "8", "Drill falls")
+  first = sit_through(tab, length: 8)
+  open_logbook(tab)
+  expect tab.value("Reels") == "8"
+  tab.type("Reels", "10")
+  tab.click("Close")
+
+  choose(tab, "Drill again")
+  open_logbook(tab)
+  expect tab.is_disabled("Reels") and tab.value("Reels") == "10"
+  tab.click("Close")
+  expect titles(sit_through(tab, length: 8)) == titles(first)
+  start_drill(tab, "Drill swings")
+  expect tab.is_visible("Reel 1 of 10")
+}
+
+const what_to_type = "Type an even number from 4 to 12."
+
+test "a length that can't be played starts nothing, and a line says what to type" {
+  set_time_limit(120s)
+  tab = open_show(7)
+  open_logbook(tab)
+  expect tab.is_visible("for falls and swings") and not tab.is_visible(what_to_type)
+  for typed in ["", "0", "3", "13", "6.5", "2", "5", "7", "9", "11", "14", "-6", "six"] {
+    tab.type("Reels", typed)
+    for button in ["Drill falls", "Drill swings"] {
+      tab.click(button)
+      expect tab.is_visible(what_to_type) and tab.is_focused("Reels")
+      expect tab.value("Reels") == typed and tab.count(css(".progress .current")) == 0
+    }
+  }
+
+  tab.type("Reels", "8")
+  expect not tab.is_visible(what_to_type)
+  choose(tab, "Drill falls")
+  expect tab.is_visible("Reel 1 of 8") and tab.count(css(".progress .current")) == 1
+}
+
+test "a drill of models ignores the box, which keeps even a length that can't be played" {
+  set_time_limit(120s)
+  typed = each("13", "10")
+  tab = open_show(7)
+  start_drill_of(tab, typed, "Drill models")
+  expect tab.is_visible("Reel 1 of 6")
+  open_logbook(tab)
+  expect tab.value("Reels") == typed and not tab.is_visible(what_to_type)
+  tab.click("Close")
+  for _ in 0..6 {
+    choose(tab, "A model")
+    choose(tab, "Next")
+  }
+
+  expect tab.is_visible("6 stars out of 12")
+}
+
+test "a reload in mid-drill keeps the answers, and puts 6 back in the box" {
+  set_time_limit(120s)
+  tab = open_show(7)
+  start_drill_of(tab, "10", "Drill falls")
+  play_speed_reels(tab, [0, 0, 0])
+  tab.reload()
+  expect tab.is_visible("Start the show") and read_logbook(tab)[0].starts_with("Falls 3 ")
+  open_logbook(tab)
+  expect tab.value("Reels") == "6"
+  for key in ["left", "left", "right"] {
+    tab.press_in("Reels", key)
+    expect tab.texts(css(".cadence")) == ["60 rpm"]
+  }
 }

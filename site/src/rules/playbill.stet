@@ -45,6 +45,15 @@ pub fn DrillPlan.length(self) -> Int {
   if self is :falls(length) | :swings(length) { length } else { reels_per_act }
 }
 
+// The drill to play when the player has typed this for its length, if there is one.
+pub fn Drill.plan(self, typed: Str) -> DrillPlan? {
+  if self == :models { return :models }
+  length = try act_length(typed)
+  if self == :falls { :falls(length) } else { :swings(length) }
+}
+
+pub fn act_length(typed: Str) -> ActLength? { ActLength.of(try typed.trim().to_int()) }
+
 // A drill is a single act, so whatever is claimed of an act holds for a drill too.
 pub type Program = show(Playbill) | speed_drill(FirstAct) | model_drill(SecondAct)
 

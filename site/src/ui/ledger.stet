@@ -8,12 +8,15 @@ import ../rules/eyesight { Trick }
 import ../rules/gravity
 import ../rules/logbook { Logbook }
 import ../rules/marks { Call, Guess }
-import ../rules/playbill { Drill, DrillPlan, reels_per_act }
+import ../rules/playbill { Drill, DrillPlan, longest_drill, shortest_drill }
 import ./archive
 import ./chart { Chart }
 import ./words
 
 pub var is_open = false
+
+// It's text, so that the box keeps whatever is typed, even if that's no number.
+var typed_length = "6"
 
 pub fn open() { @is_open = true }
 
@@ -27,12 +30,8 @@ pub view Ledger(can_drill: Bool, on.drill: DrillPlan) {
   live book = Logbook(archive.entries)
   live guesses = @book.guesses()
 
-  fn choose(drill: Drill) {
-    on.drill(match drill {
-      :falls => :falls(reels_per_act)
-      :swings => :swings(reels_per_act)
-      :models => :models
-    })
+  fn choose(plan: DrillPlan) {
+    on.drill(plan)
     @is_open = false
   }
 
@@ -53,18 +52,58 @@ pub view Ledger(can_drill: Bool, on.drill: DrillPlan) {
       <Tallies calls={@book.calls()}/>
     }
     <h3>"Drills"</h3>
-    <div class="drills">
-      for drill in Drill.all {
-        <button class="primary" disabled={not can_drill} on.click={choose(drill)}>
-          "Drill {drill.name}"
-        </button>
-      }
-    </div>
+    <Drills can_drill={can_drill} on.choose={choose(value)}/>
     if not can_drill { <p class="aside">"Drills are offered between shows."</p> }
     <button class="ghost small clear" disabled={archive.is_loading} on.click={ask_to_clear()}>
       <Icon name={icons.eraser}/>"Clear the logbook"
     </button>
   </dialog.Dialog>
+}
+
+view Drills(can_drill: Bool, on.choose: DrillPlan) {
+  live needs_retyping = can_drill and playbill.act_length(@typed_length) is none
+
+  fn ask_for(drill: Drill) {
+    if drill.plan(@typed_length) is some(plan) { on.choose(plan) } else { Window.focus("reels") }
+  }
+
+  <div class="drills">
+    <div>
+      <div class="length">
+        <label>
+          "Reels"
+          <input
+            id="reels"
+            inputmode="numeric"
+            autocomplete="off"
+            aria-describedby="reels-note"
+            aria-invalid={@needs_retyping}
+            disabled={not can_drill}
+            value={edit @typed_length}
+          />
+        </label>
+        <p id="reels-note" aria-live="polite" class.retype={@needs_retyping}>
+          if @needs_retyping {
+            "Type an even number from {shortest_drill} to {longest_drill}."
+          } else {
+            "for falls and swings"
+          }
+        </p>
+      </div>
+      <button class="primary" disabled={not can_drill} on.click={ask_for(:falls)}>
+        "Drill falls"
+      </button>
+      <button class="primary" disabled={not can_drill} on.click={ask_for(:swings)}>
+        "Drill swings"
+      </button>
+    </div>
+    <div class="models">
+      <p>"Always six reels"</p>
+      <button class="primary" disabled={not can_drill} on.click={ask_for(:models)}>
+        "Drill models"
+      </button>
+    </div>
+  </div>
 }
 
 action ask_to_clear() {
