@@ -66,7 +66,7 @@ h1 { color: var(--gold); font-size: 1rem; letter-spacing: 0.12em; text-transform
   text-align: center;
 }
 
-.progress li:nth-child(7) { margin-inline-start: 0.5rem }
+.progress .two-parts li:nth-child(7) { margin-inline-start: 0.5rem }
 .progress li.current { background: var(--gold); color: var(--dark) }
 
 /* The stage */

@@ -65,7 +65,7 @@ view Progress() {
     <p>
       if game.show.reel_number() is some(number) { "Reel {number} of {game.show.reel_count()}" }
     </p>
-    <ol aria-hidden="true">
+    <ol aria-hidden="true" class.two-parts={game.show.drill is none}>
       for at in 0..game.show.reel_count() {
         <li class.current={game.show.reel_number() == at + 1}>
           if @stars.get(at) is some(earned) { "{earned}" }

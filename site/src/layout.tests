@@ -36,7 +36,7 @@ const parts = "h1, .progress > *, .tools button, figcaption > *, .screen, .inter
   + ".desk :is(h2, p, button, input, .best, .rider), .trouble"
 
 const logbook_parts = ".logbook :is(h2, h3, button, th, td, dt, dd, .mark, .aside, .legend > *), "
-  + ".chart > p:not(.legend)"
+  + ".chart > p:not(.legend), .drills :is(label, p)"
 
 // The windows in which some part is off to one side, on top of another, or spilling from its card.
 fn misfits(tab: BrowserTab) -> List<(Int, Int)> {
@@ -133,6 +133,44 @@ test "a drill's last card fits in every window, and so does a warning in the hea
   tab.reload()
   choose(tab, "Start the show")
   expect tab.count(css(".trouble")) == 1 and misfits(tab) == []
+}
+
+test "the Reels box and its line about what to type fit in every window" {
+  set_time_limit(120s)
+  tab = open_show(7)
+  open_logbook(tab)
+  tab.type("Reels", "13")
+  tab.click("Drill falls")
+  expect tab.count(css(".retype")) == 1 and logbook_misfits(tab) == []
+  for (width, height) in windows {
+    tab.resize(width, height)
+    expect not are_misplaced(tab, ".drills :is(input, p, button)", width)
+  }
+}
+
+// The frames of the header's strip, counted from 1, that have a wide gap before them.
+fn gaps_in_strip(tab: BrowserTab) -> List<Int> {
+  frames = tab.bounding_boxes(css(".progress li"))
+  var found = List<Int>()
+  for at in 1..frames.size {
+    if frames[at].x - frames[at - 1].x - frames[at - 1].width > 4.0 { found.push(at + 1) }
+  }
+
+  found
+}
+
+test "the longest drill's header and last card fit, and its strip lacks a show's gap" {
+  set_time_limit(120s)
+  tab = open_show(7)
+  expect gaps_in_strip(tab) == [7]
+  open_logbook(tab)
+  tab.type("Reels", "12")
+  choose(tab, "Drill swings")
+  expect tab.count(css(".progress li")) == 12 and gaps_in_strip(tab) == []
+  play_speed_reels(tab, List.filled(11, 16))
+  expect tab.is_visible("Reel 12 of 12") and misfits(tab) == []
+  play_speed_reels(tab, [16])
+  expect tab.is_visible("Drill again") and misfits(tab) == []
 }
 
 test "the credits fit a phone without scrolling, even with all that they may have to say" {
