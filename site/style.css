@@ -319,8 +319,9 @@ dialog.logbook h3 {
 .drills > .models { grid-template-columns: 1fr; text-align: center }
 .drills .length { grid-column: 1 / -1 }
 .drills :is(.length, label) { display: flex; align-items: center; gap: 0.5rem }
-.drills input { width: 3.25rem; background: var(--dark); text-align: center }
-.drills p { color: var(--faded); font-size: 0.85rem; line-height: 1.15 }
+.drills label { flex: none }
+.drills input { width: 2.75rem; padding-inline: 0.25rem; background: var(--dark); text-align: center }
+.drills p { color: var(--faded); font-size: 0.85rem; line-height: 1.15; text-wrap: balance }
 .drills .retype { color: #f0a58a }
 .drills button { padding-inline: 0.3rem }
 dialog.logbook .aside { margin-top: 0.3rem; color: var(--faded); font-size: 0.85rem; text-align: center }
@@ -400,6 +401,12 @@ dialog.logbook .clear { display: flex; margin: 0.75rem auto 0; color: var(--fade
   .logbook td small { display: block; margin: 0; font-size: 0.8rem; white-space: nowrap }
   .logbook td { line-height: 1.2; vertical-align: baseline }
   .tallies { grid-template-columns: 1fr 1fr }
+  .drills { grid-template-columns: 1fr auto }
+  dialog.logbook h3 { margin-top: 0.55rem }
+}
+
+/* On the narrowest, the line by the Reels box needs the whole width. */
+@media (max-width: 24rem) {
   .drills { grid-template-columns: 1fr }
   .drills > .models { grid-template: auto / 1fr 1fr; padding-top: 0.5rem }
 }

@@ -145,7 +145,16 @@ test "the Reels box and its line about what to type fit in every window" {
   for (width, height) in windows {
     tab.resize(width, height)
     expect not are_misplaced(tab, ".drills :is(input, p, button)", width)
+    expect tab.bounding_box(css(".drills input")).width >= 36.0
   }
+}
+
+test "a phone shows all three drills as the logbook opens" {
+  tab = open_show(7)
+  tab.resize(390, 760)
+  open_logbook(tab)
+  (book, drills) = (tab.bounding_box(css(".logbook")), tab.bounding_box(css(".drills")))
+  expect drills.y + drills.height <= book.y + book.height
 }
 
 // The frames of the header's strip, counted from 1, that have a wide gap before them.
