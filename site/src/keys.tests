@@ -54,6 +54,7 @@ test "the help opens by a key or a button, and keeps the keys from the game" {
   tab.press("?")
   expect tab.has_text(role(:dialog), "Pedal faster")
   expect tab.has_text(role(:dialog), "The logbook.") and tab.has_text(role(:dialog), "Drills.")
+  expect tab.has_text(role(:dialog), "in the Reels box: an even number from 4 to 12")
   tab.press("right")
   tab.press("escape")
   expect tab.value("Pace") == "0" and not tab.is_visible(role(:dialog))

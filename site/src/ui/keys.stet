@@ -1,6 +1,7 @@
 // The keyboard, and the help that lists it.
 import widgets/dialog
 import widgets/shortcuts { Command }
+import ../rules/playbill { longest_drill, shortest_drill }
 import ./game
 import ./ledger
 
@@ -70,7 +71,10 @@ pub view Help() {
     <p>
       <strong>"Drills. "</strong>
       "At the title, the credits or a drill's end, open the logbook to practice falls, swings or "
-      "models. A drill is six fresh reels, which are logged, but it never sets your best score."
+      "models. For falls and swings, type how many reels you want in the Reels box: an even number "
+      "from {shortest_drill} to {longest_drill}, so that as many start too fast as too slow. A "
+      "drill of models always has six. A drill's reels are fresh, and are logged, but it never "
+      "sets your best score."
     </p>
     <shortcuts.Sheet commands={commands}/>
   </dialog.Dialog>
