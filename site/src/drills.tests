@@ -174,6 +174,31 @@ test "Drill again repeats the drill that has ended, whatever the box now holds" 
   expect tab.is_visible("Reel 1 of 10")
 }
 
+test "two drills of twelve swings are the first 12 and the latest 12" with Random = Loaded {} {
+  set_time_limit(300s)
+  rehearsal = open_show(7, browser: "rehearsal")
+  start_drill_of(rehearsal, "12", "Drill swings")
+  first = sit_through(rehearsal, length: 12)
+  choose(rehearsal, "Drill again")
+  second = sit_through(rehearsal, length: 12)
+  expect titles(second) == "A Windy Night at the Inn, Hanging About" and second != first
+  rehearsal.close()
+
+  tab = open_show(7)
+  tab.store(:local, "most-stars", "10")
+  start_drill_of(tab, "12", "Drill swings")
+  play_speed_reels(tab, first.map(reel => reel.true_pace + 3))
+  expect tab.is_visible("24 stars out of 36")
+  expect read_logbook(tab)[..2] == ["Falls None yet", "Swings 12 11.7 m/s² 9%"]
+
+  choose(tab, "Drill again")
+  play_speed_reels(tab, second.map(reel => reel.true_pace - 1))
+  expect tab.is_visible("36 stars out of 36")
+  tab.reload()
+  expect read_logbook(tab)[1] == "Swings 24 10.4 m/s² 6% First 12: 9% Latest 12: 3%"
+  expect tab.stored(:local, "most-stars") == "10"
+}
+
 const what_to_type = "Type an even number from 4 to 12."
 
 test "a length that can't be played starts nothing, and a line says what to type" {
