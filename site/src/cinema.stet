@@ -56,6 +56,7 @@ spec fn plays_trick_reel(projector: Projector, reel: TrickReel) -> Bool {
 
 // The title plays a practice film, which isn't scored and opens at its natural speed.
 pub fn Cinema.new(seed: Int, drill: DrillPlan? = none) -> Cinema {
+  claim result.show.drill == drill
   claim film.shoot.calls.size <= 1
 
   practice = Projector(Frozen.of(studio.make_film(:alley, seed)))
@@ -127,7 +128,7 @@ pub fn Cinema.go_on(edit self) {
 
   claim film.shoot.calls.size <= 1
   claim if @show.stage == old @show.stage { film.shoot never called }
-  claim @show.program == old @show.program
+  claim @show.program == old @show.program and @show.drill == old @show.drill
   claim @show.guesses == old @show.guesses and @show.calls == old @show.calls
 
   // Every reel opens with the pedals in the same place, whatever its answer is.

@@ -47,6 +47,15 @@ pub fn DrillPlan.length(self) -> Int {
 
 // The drill to play when the player has typed this for its length, if there is one.
 pub fn Drill.plan(self, typed: Str) -> DrillPlan? {
+  spec asked = typed.trim().to_int()
+  claim (result is not none) == (self == :models or asked is some(4 | 6 | 8 | 10 | 12))
+  claim match (self, result) {
+    (_, none) => true
+    (:falls, some(:falls(length))) | (:swings, some(:swings(length))) => asked == some(Int(length))
+    (:models, some(:models)) => true
+    else => false
+  }
+
   if self == :models { return :models }
   length = try act_length(typed)
   if self == :falls { :falls(length) } else { :swings(length) }
@@ -57,8 +66,29 @@ pub fn act_length(typed: Str) -> ActLength? { ActLength.of(try typed.trim().to_i
 // A drill is a single act, so whatever is claimed of an act holds for a drill too.
 pub type Program = show(Playbill) | speed_drill(FirstAct) | model_drill(SecondAct)
 
+// The program is of the kind, the length and the settings that were asked for.
+pub spec fn is_as_asked(program: Program, drill: DrillPlan?) -> Bool {
+  match (program, drill) {
+    (:show(_), none) | (:model_drill(_), some(:models)) => true
+    (:speed_drill(act), some(:falls(length))) => {
+      act.reels.size == length and has_just(act, [:kitchen, :alley, :warehouse, :harbor])
+    }
+    (:speed_drill(act), some(:swings(length))) => {
+      act.reels.size == length and has_just(act, [:inn, :clock_tower])
+    }
+    else => false
+  }
+}
+
+// Each of the settings comes up at least once, and no other does.
+spec fn has_just(act: FirstAct, settings: [Setting]) -> Bool {
+  every setting: Setting {
+    settings.has(setting) == any reel in act.reels { reel.setting == setting }
+  }
+}
+
 pub fn Program.new(seed: Int, drill: DrillPlan?) -> Program {
-  claim (result is :show(_)) == (drill is none)
+  claim is_as_asked(result, drill)
 
   plan = drill else return :show(Playbill(seed))
 
@@ -97,6 +127,7 @@ pub type FirstAct { pub readonly reels: List<SpeedReel> }
 // It has a reel for each of the settings.
 fn FirstAct.new(edit rng: Rng, take settings: List<Setting>) -> FirstAct {
   proved require settings.size % 2 == 0
+  claim result.reels.size == old settings.size and has_just(result, old settings)
 
   rng.shuffle(edit settings)
 
@@ -104,6 +135,11 @@ fn FirstAct.new(edit rng: Rng, take settings: List<Setting>) -> FirstAct {
   distances = List.filled_by(settings.size, _ => rng.between(nearest_start, farthest_start))
   var reels = List<SpeedReel>()
   for at, setting in settings {
+    invariant reels.size == at and every i, reel in reels { reel.setting == settings[i] }
+    invariant every reel in reels { nearest_start <= reel.true_pace.abs() <= farthest_start }
+    invariant reels.count(reel => reel.opening_tempo() == :too_fast) == at / 2
+    invariant reels.count(reel => reel.opening_tempo() == :too_slow) == (at + 1) / 2
+
     true_pace = if at % 2 == 0 { distances[at] } else { -distances[at] }
     reels.push(speed_reel(edit rng, setting, true_pace))
   }

@@ -24,7 +24,8 @@ pub type Show {
   pub readonly guesses: List<Guess>,
   pub readonly calls: List<Call>,
 }
-  claim (@drill is none) == (@program is :show(_))
+  // A drill has just as many reels as were asked for, and of that kind.
+  claim playbill.is_as_asked(@program, @drill)
   // Each reel is answered once, in the program's order.
   claim @guesses.size <= @program.speed_reels().size and @calls.size <= @program.trick_reels().size
   claim every at, guess in @guesses { guess.reel == @program.speed_reels()[at] }
