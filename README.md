@@ -71,6 +71,8 @@ type instead.
   notches, and each can be overshot by enough to lose a star. One trick reel runs too fast and one
   too slow, and just three are full size. Each reel opens at the middle pace, with a film that was
   asked for at the speed that the playbill says.
+- Proved, of every drill of falls or swings: half its reels start too fast and half too slow, by the
+  same 9 to 24 notches.
 - Tested: that things move at that speed in the film, and that the true pace makes it life's.
 - Tested, over hundreds of shows: the distances come up evenly, and none tells another. Knowing just
   the direction, and going a fixed distance, averages under 12.5 of 18 stars.
@@ -122,14 +124,25 @@ reloaded, replayed or done in another tab.
 
 **Every rule about a show's reels holds for a drill's too.**
 - Proved: a drill is one act, played by the same code as a show, so all that's proved above of an
-  act or a reel covers it. It has no intermission or credits, and ends only after six answers.
-- Tested: its settings and its stars, that no place or setting tells an answer, that each prop is
-  seen where gravity puts it, and whole drills against the plain version of the game.
+  act or a reel covers it. It has no intermission or credits, and ends only once every reel is
+  answered. One of falls or swings has each of its settings, and no other.
+- Tested: at every length, its stars and that no place or setting tells an answer. For generated
+  drills, that each prop is seen where gravity puts it, and that they agree with the plain version
+  of the game.
+
+**A drill of falls or swings that starts has just as many reels as were asked for.** However long it
+is, each answer is logged once, and it never sets the best score.
+- Proved: what's typed gives a drill of falls or swings just when it reads as 4, 6, 8, 10 or 12, and
+  that drill has that many reels. A drill of models has six, whatever is typed. The proofs about the
+  logbook and the best score cover every length.
+- The box, its line, the buttons and "Drill again" are only tested, as is saving the answers, with
+  drills of each length. So is that the first thousand show numbers give the reels they always have.
 
 **The page fits its window.**
 - Tested, in Chromium, for one show: at each kind of stage, in windows from 320 to 1,920 pixels
   wide, no control, caption or picture is off to one side or on top of another. The same goes for
-  the logbook and a drill's last card. At 390×760 the credits need no scrolling.
+  the logbook, its "Reels" box and that box's line, and the longest drill's header and last card. At
+  390×760 the credits need no scrolling.
 
 The proofs about the game assume that making a film finishes, and those about the page rely on
 Stet's model of pages. That a reel's speed is between a third of life's and three times it,
@@ -150,7 +163,8 @@ Nobody has listened to the pianist. The tests check only some of its notes, and 
   out, and may tilt the gravity in the credits a little. The slowest films hold only 4.5 seconds of
   life, so the clock tower's may end just before its swing gets back to where it began.
 - Three speed reels start too fast, and three trick reels are models. So a player who counts knows
-  the last speed reel's direction and the last trick reel's answer, and sometimes earlier ones.
+  the last speed reel's direction and the last trick reel's answer, and sometimes earlier ones. The
+  same goes for a drill.
 - The audience's heads may cover only the ground, which is the picture's lowest eighth. The shaded
   corners may darken no part of the picture by more than half.
 - A guess within about 6% earns three stars, within about 15% two, and within about 25% one. A
@@ -172,7 +186,8 @@ Nobody has listened to the pianist. The tests check only some of its notes, and 
 - In a drill of falls or swings, the places that are left once each setting has had one are drawn
   evenly. A drill leaves the address alone, so a reload goes to the title of the show that it names.
 - The "Reels" box takes a whole number in plain digits, and ignores spaces around it. Its line about
-  what to type shows as soon as it holds anything else, unless it's disabled.
+  what to type shows as soon as it holds anything else, unless it's disabled. A drill button that
+  starts nothing puts the focus back in the box.
 - The chart reaches 12 notches each way, and grows by twelves to take in its worst miss.
 
 ## The code
@@ -191,4 +206,5 @@ the page lays over the picture, and test/logbook.py tries the logbook on the bro
 | art/eye.tests | how the tests see a drawing, with its crops and whatever covers it |
 
 Of Stet's own parts, the page uses the look, icons, dialog, toasts, shortcuts and data_table. The
-pace has one thumb, so it's the browser's own slider. Stet has no part for charts.
+pace has one thumb, so it's the browser's own slider, and the "Reels" box is a plain field. Stet has
+no part for charts.
