@@ -38,13 +38,20 @@ type instead.
 
 ## The rules, and how each is checked
 
+The *pace* is how fast you pedal. It moves in *notches* of about 3%, and a reel looks natural at its
+*true pace*. A *prop* is a thing that falls or swings, and its *cue* is the moment when it's let go.
+The *iris* is the black circle that opens and closes each time the film goes round.
+
+Most of the proofs are about the game's rules. That the page follows those rules, by passing on what
+you do, showing the result and saving it, is only tested, unless a line below says otherwise.
+
 **Each scene is computed once, and pedaling changes only its playback rate.**
 - Proved: pedaling leaves the film, the place in it and the answers as they were. Neither pedaling
-  nor the page's clock shoots a film. Opening a show shoots at most one, and so does moving on,
-  but only if the stage changes. A reel keeps its own film while it's on. The second screen has the
-  very same, and stays at the true pace, or geared to undo the studio's slowing.
+  nor the passing of time computes a film. Opening a show computes at most one, and so does each
+  move to a new screen. A reel keeps its own film while it's on. After the answer, the second screen
+  has the same film, set to the true pace, or for a model, to its speed in the studio.
 - Checked by the compiler, for the whole page: falls, swings and splashes are worked out only as a
-  film is shot, and only ui/game.stet can have one shot, by opening a show or moving it on.
+  film is computed, which happens only on opening a show or moving it on.
 - Tested: the film advances at the rate that's pedaled, through whole shows that are compared with a
   plain version of the game. The two canvases show a crate where it should be at the guessed speed
   and at the true one, and the two films start together each time round.
@@ -53,9 +60,9 @@ type instead.
 - Proved, of the plan for every scene: it has a door or a person of stated height, at least a tenth
   as tall as the picture, and in it from foot to top. It also has either a fall through at least a
   quarter of the picture, which starts and lands in view, or a swing across at least a tenth of it.
-- Proved, of the film: that fall or swing has a pose in every frame. If it's a fall, it's due to
-  start and land while the iris is fully open, and the crop at the waterline keeps all that's above.
-- The proofs stop there. They don't say where a pose is, or what's drawn at it or over it.
+- Proved, of the film: that prop has a position in every frame. If it falls, it's due to start and
+  land while the iris is fully open, and it's cut off only below the water or the picture's edge.
+- The proofs stop there. They don't say that the position is right, or what's drawn at it or over it.
 - Tested, on the picture that's judged, for every reel of generated shows: each prop is where
   9.81 m/s² puts it, and stands out from what's behind, at three or four moments of its fall or
   swing. The door or person is drawn at its stated height, under a tag that says so. A well slowed
@@ -67,10 +74,10 @@ type instead.
   and whatever else lies over the picture dim no part of it by more than half.
 
 **Reels start too fast and too slow in equal numbers.**
-- Proved, of every playbill: three speed reels start too fast and three too slow, by 9 to 24
+- Proved, of every show's plan: three speed reels start too fast and three too slow, by 9 to 24
   notches, and each can be overshot by enough to lose a star. One trick reel runs too fast and one
-  too slow, and just three are full size. Each reel opens at the middle pace, with a film that was
-  asked for at the speed that the playbill says.
+  too slow, and just three are full size. Each reel opens at 60 rpm, and its film is ordered at the
+  planned speed.
 - Proved, of every drill of falls or swings: half its reels start too fast and half too slow, by the
   same 9 to 24 notches.
 - Tested: that things move at that speed in the film, and that the true pace makes it life's.
@@ -78,11 +85,11 @@ type instead.
   the direction, and going a fixed distance, averages under 12.5 of 18 stars.
 
 **Nothing around the film gives an answer away before it's in.**
-- Proved: until then there's no second projector, the set isn't drawn, and the picture depends only
-  on the film, the place in it and the clock. The dust goes by that clock. At the same pace, any two
-  reels get through their films together, so timing the loop or the iris tells nothing. The answer
-  changes neither the scenery nor the cues, and a well slowed model's film differs from the real
-  thing's only in its water.
+- Proved: until then no second film runs, the studio isn't drawn, and the picture depends only on
+  the film, the place in it and how long the reel has been on. The dust on the film ignores the pace.
+  At the same pace, any two reels get through their films together, so timing the loop or the iris
+  tells nothing. The answer changes neither the scenery nor the cues, and a well slowed model's film
+  differs from the real thing's only in its water.
 - Tested, for generated reels and paces: props are let go at the same moments whatever the answer.
 - Proved, of the film: in each frame until half a second before its cue, counted at 60 rpm, a prop
   is in the same place and turned the same way at any speed and scale. The last half second belongs
@@ -90,26 +97,31 @@ type instead.
 - Tested, for generated reels: the same holds between frames, and the whole first picture is the
   same. A waiting prop keeps to its ledge or its rope, and never jumps, rolls backward or touches
   another. It then only gathers speed up to the brink, just as in any other reel at its true pace.
-- Checked by the compiler: the rider and the pianist read nothing from ui/game.stet but the pace.
+- Checked by the compiler: the rider and the pianist read nothing of the game but the pace.
 - Tested, for one show: the words and controls are the same for each of an act's reels, even at the
-  true pace, but for its title, its yardstick and the progress so far. The rider's legs turn at the
-  pace. Over 400 shows, neither a reel's place nor its setting tells its answer.
+  true pace, but for its title, its stated size and the progress so far. The rider's legs turn at
+  the pace. Over 400 shows, neither a reel's place nor its setting tells its answer.
 
 **The score is fair.**
 - Proved: each reel is answered once and in order, with the pace or the verdict that the game was
-  given, and moving on changes no answer. An answered reel can always be left, once it has
-  settled. A closer guess never earns fewer stars, and not pedaling earns none.
+  given, and moving on changes no answer. An answered reel can always be left after half a second.
+  A speed reel earns three stars at its true pace, and none if you don't pedal.
+- Proved: a guess that's fewer notches from the true pace never earns fewer stars. That isn't so of
+  the percentages on the page, where "26% too fast" is a notch closer than "23% too slow".
 - Tested: that an answer is taken once its reel has run for half a second, the number of stars, the
   gravity in the credits, the other figures that the page reports, and the controls.
 
 **Until it's cleared, the logbook holds the first answer to each reel exactly once,** whatever is
 reloaded, replayed or done in another tab.
-- Proved: whatever answers have been saved, the logbook has the earliest for each reel, just once,
-  oldest first, and nothing else. An answer is named for the reel that it was given to, and is
-  passed on to be saved just when the tab knows of none for that reel. Otherwise it's marked as seen
-  before, as it is if an earlier one turns up later, and that mark stays.
-- Proved: a show's stars are offered as the best just when it has reached its credits with no such
-  mark, and a drill's never are. The page clears the logbook only after a yes.
+- Proved: of the saved answers that can be read, the logbook has the earliest dated for each reel,
+  just once, oldest first, and nothing else. Dating an answer is only tested.
+- Proved: an answer is labeled with the reel that it was given to. It counts as new just when the tab
+  knows of no other for that reel, and is otherwise marked "Seen before". Checking it again adds
+  that mark if an earlier answer has turned up, and never removes one.
+- Proved: a show qualifies for the best score just when it has reached its credits with no such
+  mark, and a drill never does. Keeping the highest such score is only tested, and a crash can lose
+  a new one, as REVIEWS.md describes.
+- Proved, for the whole page: the logbook is cleared only after you say yes.
 - Saving and reading are only tested: through reloads, replays, two tabs, clearing, full storage
   and a damaged record, and on the built site with three tabs that answer at the same instant, and
   with storage refused. Each answer has a record of its own, so no tab overwrites another's.
@@ -117,14 +129,15 @@ reloaded, replayed or done in another tab.
   answers opens within a second.
 
 **The logbook tells nothing about a reel that hasn't been answered.**
-- Checked by the compiler: it reads nothing from ui/game.stet but the pace, and is told only whether
-  a drill may start. Only the step that logs an answer saves an entry.
+- Checked by the compiler: it can read nothing of the game for itself but the pace, and only the step
+  that logs an answer adds to it. What the page hands it, which is whether a drill may start, isn't
+  covered by that check.
 - Tested: it's the same over two shows' waiting reels and at the true pace, and while it's open no
   key pedals or answers.
 
 **Every rule about a show's reels holds for a drill's too.**
-- Proved: a drill is one act, played by the same code as a show, so all that's proved above of an
-  act or a reel covers it. It has no intermission or credits, and ends only once every reel is
+- Proved: all that's proved above of a reel holds in a drill, and a drill of models has the same mix
+  as a show's trick reels. A drill has no intermission or credits, and ends only once every reel is
   answered. One of falls or swings has each of its settings, and no other.
 - Tested: at every length, its stars and that no place or setting tells an answer. For generated
   drills, that each prop is seen where gravity puts it, and that they agree with the plain version
@@ -167,8 +180,8 @@ Nobody has listened to the pianist. The tests check only some of its notes, and 
   same goes for a drill.
 - The audience's heads may cover only the ground, which is the picture's lowest eighth. The shaded
   corners may darken no part of the picture by more than half.
-- A guess within about 6% earns three stars, within about 15% two, and within about 25% one. A
-  right call earns two.
+- A guess within 2 notches earns three stars, which is 6% either way. Within 5 it earns two (13% too
+  slow to 16% too fast), and within 8 one (21% too slow to 26% too fast). A right call earns two.
 - A film at twice its speed shows four times the gravity. The credits give the geometric mean over
   the six speed reels, and say so if the guesses were too scattered to mean much.
 - Trick reels can't be pedaled, since the question is whether the studio's own speed is honest.
