@@ -58,3 +58,61 @@ All but the clock tower's count was on the built site, in Chromium.
   can't land on "Clear it".
 
 Not tried: other browsers, a real touch screen, and listening to the pianist.
+
+## 2027-01-09, a second review, of 23bbebe
+
+The code is the same as for the review above, whose two bugs are still open.
+
+### Bugs, worst first
+
+**1. In a narrow window that's wider than it's tall, the film is too small to play by.** That's the
+shape of half a phone's screen, and of a laptop's at a high zoom.
+- Input: open `/?show=7` in a window of 360×320, start the show, and play to the credits.
+- Right answer: a film in which the fall and the stated size can be seen, and credits that can be
+  read, with scrolling if need be. SPEC.md asks for all three. README.md says that the page fits
+  windows from 320 pixels wide, with no caption off to one side or on top of another.
+- What happened: the film was 53×39 pixels. After the answer, the two films were 26×20 each, and
+  their captions ran into each other. The credits' card was as small, so the gravity was unreadable.
+- At 412×380 the film was 102×76, and the credits were still unreadable. At 320×200, which is what
+  400% zoom makes of 1280×800, the film was 15×11, and its caption ran off the left edge.
+
+**2. In high-contrast mode, every answer shows full stars, and the logbook's chart is blank.**
+- Input: turn on forced colors, as Windows' contrast themes do. Here that was Chromium's emulation of
+  `forced-colors: active`. Open `/?show=7`, guess 143 rpm on the first reel, and answer "A model"
+  on the seventh. Both earn nothing. Open the logbook at the credits.
+- Right answer: no stars by either report, and a chart with six marks, as README.md describes.
+- What happened: "Pure slapstick! ★★★" and "No, that one was full size. ★★", with every star solid
+  white, just as for a perfect answer. Only the header's count was right. The chart was an empty
+  box, with no marks and no line of true speed, and its legend had no symbols.
+
+### For the owner to decide
+
+- **On a short phone, the credits open scrolled past the gravity.** At 375×553, the last "Next"
+  leaves the page 271 pixels down, with the figure and "You seem to believe" out of sight above. At
+  360×640 half of the figure is cut off. The page likewise scrolls most of "Your speed" away after
+  a guess at 375×553. Scrolling up shows both, and README.md promises no scrolling only at 390×760.
+- **A very slow guess never lands beside the true speed.** Its film starts over whenever the true
+  one does. On show 7's fifth reel at 25 rpm, the report says that the fall "took 2.45 s here", but
+  in 20 seconds no apple on "Your speed" got much more than halfway down.
+- **On a phone, the messages from "Challenge a friend" lie over the buttons.** At 390×760 they hid
+  "Another show", and took the click that was meant for it. Each has a button to dismiss it.
+
+### What was tried, with nothing else found
+
+All of it was on the built site, in Chromium.
+- The motion that's drawn, timed by the browser's clock, for show 7's six speed reels at their true
+  paces. Falls came to 9.80 or 9.81 m/s², and both swing reels took the time that their reports
+  give. That held at 60 frames a second, and at 15 to 23 with the processor slowed 8 times.
+- Double clicks on "Next", with the processor slowed up to 20 times. None of 25 answered a reel.
+- A best score saved by e073771, and a logbook by f9fe5a5, opened by today's build. The figures were
+  the same, a replay was "seen before", and an old tab that was left open took in a drill of twelve.
+- Answers with the device's clock at 2099, 1970, today and 2300, and clearing the site's data in
+  mid-show.
+- Rhythms from 25 to 143 rpm on Z and X, two by emulated touch, and seven whole shows by touch.
+- The timing of the pianist's notes at both ends of the pace, after quick toggling, and after Back.
+- A whole show over plain HTTP, the challenge's text and link, and a refused clipboard.
+- The focus as a drill starts, arrow keys under "How to play", a 24-pixel default font, and windows
+  with scroll bars.
+
+Not tried: other browsers, a real phone or contrast theme, a screen reader, and listening to the
+pianist.
