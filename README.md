@@ -25,11 +25,6 @@ drill of models has six reels. One of falls or swings has as many as the logbook
 for, which may be 4, 6, 8, 10 or 12, and uses each of its settings at least once. "Drill again"
 repeats the last drill's kind and length, whatever the box holds.
 
-**A question for the owner: should a drill of 5, 7, 9 or 11 reels be allowed?** The ticket for the
-box says "from 4 to 12", but SPEC.md has reels start too fast and too slow in equal numbers, which
-an odd number can't. That rule is kept, so an odd number starts nothing, and the box says what to
-type instead.
-
     stet run --watch    # serves it at http://127.0.0.1:8080, and needs Node 22.15 or later
     stet test           # the page's tests need Chromium
     stet test --scripts # also drives the built site, with Python 3.10 or later
@@ -162,6 +157,15 @@ Stet's model of pages. That a reel's speed is between a third of life's and thre
 which the proof about the iris needs, is checked whenever a film is made, and tested for every pace.
 
 Nobody has listened to the pianist. The tests check only some of its notes, and that it runs.
+
+## Rules and limits that the owner has settled
+
+- A drill of 5, 7, 9 or 11 reels is refused, since an odd number can't start too fast and too slow
+  equally often. The "Reels" box says what to type instead.
+- Stars are measured in notches, and not in the percentages that the page shows.
+- While the logbook can't be read at all, a replay may set the best, and clearing may not last.
+- A very slow guess's film may start over before its prop lands, since it starts with the true one.
+- The message from "Challenge a friend" may cover a button until it goes or is dismissed.
 
 ## Where the brief was silent
 
