@@ -6,38 +6,9 @@ import time
 
 sys.dont_write_bytecode = True
 from support.chromium import site_in_chromium
+from support.visitor import STEPS, expect
 
-HELPERS = """
-const pause = ms => new Promise(done => setTimeout(done, ms));
-const texts = selector => [...document.querySelectorAll(selector)].map(it => it.innerText);
-const rows = () => texts(".logbook tbody tr").map(row => row.replace(/\\s+/g, " ").trim());
-
-async function until(find) {
-  for (const end = Date.now() + 60000; Date.now() < end; await pause(5)) {
-    if (find()) return find();
-  }
-  throw new Error(`it never came true: ${find}`);
-}
-
-const button = label => until(
-  () => [...document.querySelectorAll("button:enabled")].find(it => it.innerText == label));
-
-// A stage takes no answer until it has settled, so this presses until the button goes.
-async function choose(label) {
-  const found = await button(label);
-  await until(() => (found.click(), !found.isConnected));
-}
-
-// Returns the milliseconds from the click to the chart's first frame.
-async function openLogbook() {
-  const opener = await button("Logbook"), start = performance.now();
-  opener.click();
-  await until(() => document.querySelector(".chart"));
-  await new Promise(requestAnimationFrame);
-  await pause(0);
-  return performance.now() - start;
-}
-
+HELPERS = STEPS + """
 // Saves the entries where storage.records keeps them, once the page has made that place.
 async function fill(entries) {
   await openLogbook();
@@ -49,16 +20,8 @@ async function fill(entries) {
   await new Promise(done => batch.oncomplete = done);
 }
 
-async function clear() {
-  (await button("Clear the logbook")).click();
-  await choose("Clear it");
-  await until(() => rows()[2] == "All None yet");
-}
-
 async function guessAt(moment, pace) {
-  const slider = document.querySelector("input");
-  slider.value = pace;
-  slider.dispatchEvent(new Event("input", { bubbles: true }));
+  pedal(pace);
   await pause(moment - Date.now() - 30);
   while (Date.now() < moment);
   await choose("That looks natural");
@@ -72,11 +35,6 @@ const awaitRow = row => until(() => rows()[2].startsWith(row));
 REFUSAL = """
 IDBFactory.prototype.open = () => { throw new DOMException("Refused", "SecurityError") };
 """
-
-
-def expect(actual, expected, what):
-    if actual != expected:
-        sys.exit(f"{what}: expected {expected}, and got {actual}")
 
 
 def old_entry(at):

@@ -16,11 +16,15 @@ class Chromium:
     """It's driven by the DevTools protocol over a pair of pipes. Calls go to the tab in `session`."""
 
     def __init__(self, profile):
+        self.profile = profile
+        self.start()
+
+    def start(self):
         program = (
             os.environ.get("CHROME_PATH") or os.environ.get("CHROME") or shutil.which("chromium")
             or shutil.which("google-chrome") or sys.exit("This test needs Chromium.")
         )
-        flags = ["--headless", "--remote-debugging-pipe", f"--user-data-dir={profile}"]
+        flags = ["--headless", "--remote-debugging-pipe", f"--user-data-dir={self.profile}"]
         flags += ["--disable-background-networking", "--hide-scrollbars"]
         if os.environ.get("STET_NO_BROWSER_SANDBOX") or os.geteuid() == 0:
             flags.append("--no-sandbox")
@@ -30,6 +34,7 @@ class Chromium:
             ["sh", "-c", 'exec "$@" 3<&0 4>&1 </dev/null >/dev/null 2>&1', "sh", program, *flags],
             stdin=subprocess.PIPE,
             stdout=subprocess.PIPE,
+            start_new_session=True,
         )
         self.unread, self.last_id, self.session = b"", 0, {}
 
@@ -72,6 +77,11 @@ class Chromium:
 
     def close(self):
         self.process.stdin.close()
+        self.process.wait()
+
+    def kill(self):
+        """Ends all of this browser's processes at once, as a crash would."""
+        os.killpg(self.process.pid, signal.SIGKILL)
         self.process.wait()
 
 
