@@ -1,5 +1,6 @@
 #!/usr/bin/env python3
 """The best score outlasts a browser that's killed, and so does clearing it."""
+import random
 import sys
 import time
 
@@ -7,9 +8,33 @@ sys.dont_write_bytecode = True
 from support.chromium import site_in_chromium
 from support.visitor import FOR_6, FOR_24, HASTE, STEPS, expect
 
+HELPERS = STEPS + HASTE + """
+const readLocal = () => ({ ...localStorage });
+
+function writeLocal(contents) {
+  localStorage.clear();
+  Object.assign(localStorage, contents);
+}
+
+// Earlier versions kept the best here, and one may still be open in another tab.
+function saveOldBest(text) {
+  const other = document.body.appendChild(document.createElement("iframe"));
+  other.contentWindow.localStorage.setItem("most-stars", text);
+}
+
+// Saves are made in order, so this one ends after those that the page has asked for.
+async function awaitSaves() {
+  await pause(100);
+  const opening = indexedDB.open("stet-files/");
+  await new Promise(done => opening.onsuccess = done);
+  await new Promise(done => opening.result.transaction("files", "readwrite").oncomplete = done);
+  opening.result.close();
+}
+"""
+
 
 def open_show(browser, site, number):
-    return browser.open_tab(f"{site}/?show={number}", STEPS + HASTE)
+    return browser.open_tab(f"{site}/?show={number}", HELPERS)
 
 
 def crash(browser):
@@ -56,9 +81,43 @@ def clearing_outlasts_a_crash(browser, site):
     expect_credits(browser, best=6, reels=6)
 
 
+def the_best_is_the_highest_since_clearing_whatever_happens(browser, site):
+    """Each round draws some events, crashes, and plays a show to read the best.
+
+    Killing a browser is slow, so these crashes only do what a real one may: they put localStorage
+    back as it was at some moment in the round.
+    """
+    draw = random.Random(1)
+    scores, history = [], []
+    open_show(browser, site, 0)
+    for number in range(1, 15):
+        moments = [browser.run("readLocal")]
+        for event in draw.choices(["old best", "clear"], k=draw.randint(0, 3)):
+            if event == "clear":
+                clear(browser)
+                scores = []
+            else:
+                scores.append(draw.choice([0, 10, 20, 27, 30]))
+                browser.run("saveOldBest", str(scores[-1]))
+            browser.run("awaitSaves")
+            history.append((event, scores[-1:]))
+            moments.append(browser.run("readLocal"))
+
+        browser.visit(f"{site}/nowhere")
+        browser.run("writeLocal", draw.choice(moments))
+        browser.visit(f"{site}/?show={number}")
+        browser.run("play", [draw.randint(-20, 20) for _ in range(6)])
+        browser.run("awaitSaves")
+        scores.append(int(browser.run("texts", ".report h2")[0].split()[0]))
+        history.append(("crash and play", scores[-1:]))
+        expected = [f"Your best is {max(scores)}."]
+        expect(browser.run("texts", ".best, .trouble"), expected, f"After {history}")
+
+
 for check in [
     a_new_best_outlasts_a_crash,
     clearing_outlasts_a_crash,
+    the_best_is_the_highest_since_clearing_whatever_happens,
 ]:
     with site_in_chromium() as (browser, site):
         check(browser, site)
