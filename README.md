@@ -114,14 +114,20 @@ reloaded, replayed or done in another tab.
   knows of no other for that reel, and is otherwise marked "Seen before". Checking it again adds
   that mark if an earlier answer has turned up, and never removes one.
 - Proved: a show qualifies for the best score just when it has reached its credits with no such
-  mark, and a drill never does. Keeping the highest such score is only tested, and a crash can lose
-  a new one, as REVIEWS.md describes.
+  mark, and a drill never does. Keeping the highest such score is only tested.
 - Proved, for the whole page: the logbook is cleared only after you say yes.
 - Saving and reading are only tested: through reloads, replays, two tabs, clearing, full storage
   and a damaged record, and on the built site with three tabs that answer at the same instant, and
   with storage refused. Each answer has a record of its own, so no tab overwrites another's.
 - Tested: the rows, the tallies and where the chart's marks are, and that a logbook of 12,000
   answers opens within a second.
+
+**Until it's cleared, a best that you've had for 3 seconds outlasts any crash or other tab,** unless
+the page warns you. Clearing lasts in the same way, and a best from an earlier version is kept.
+- Tested, on the built site: with the browser killed 3 seconds after a new best or a clearing, and
+  with two tabs that finish at the same instant. Each new best has a record of its own.
+- Tested, over drawn runs of shows, clearings, saves by an earlier version and crashes that undo what
+  localStorage was given: the best is the highest score since the last clearing.
 
 **The logbook tells nothing about a reel that hasn't been answered.**
 - Checked by the compiler: it can read nothing of the game for itself but the pace, and only the step
@@ -197,7 +203,10 @@ Nobody has listened to the pianist. The tests check only some of its notes, and 
   first. The other's report then gains its "Seen before".
 - An answer that can't be read is left out of the figures, while the rest still count and new ones
   are logged. Its reel counts as fresh, so a replay of that may be logged, and may set the best.
-- An answer that couldn't be saved stays in its tab's logbook, and is tried again with the next.
+- An answer or a best that couldn't be saved stays in its tab's logbook, and is tried again with the
+  next answer.
+- Earlier versions kept the best as `most-stars` in localStorage. It's copied from there, and left
+  until you clear the logbook. A tab that still runs such a version can't see or clear a newer best.
 - Clearing the logbook doesn't stop the show that's on, and one that has had a "Seen before" still
   can't set the best.
 - In a drill of falls or swings, the places that are left once each setting has had one are drawn
@@ -209,8 +218,8 @@ Nobody has listened to the pianist. The tests check only some of its notes, and 
 
 ## The code
 
-It's all in site/src, but for two scripts that drive the built site. test/overlays.py looks at what
-the page lays over the picture, and test/logbook.py tries the logbook on the browser's real storage.
+It's all in site/src, but for the scripts that drive the built site. test/overlays.py looks at what
+the page lays over the picture, and test/logbook.py and test/best.py use the browser's real storage.
 
 | Where | What |
 |-|-|

@@ -16,6 +16,14 @@ function writeLocal(contents) {
   Object.assign(localStorage, contents);
 }
 
+async function endAt(moment) {
+  await pause(moment - Date.now() - 30);
+  while (Date.now() < moment);
+  await choose("Next");
+}
+
+const planEnding = moment => { endAt(moment) };
+
 // Earlier versions kept the best here, and one may still be open in another tab.
 function saveOldBest(text) {
   const other = document.body.appendChild(document.createElement("iframe"));
@@ -81,6 +89,22 @@ def clearing_outlasts_a_crash(browser, site):
     expect_credits(browser, best=6, reels=6)
 
 
+def tabs_that_finish_at_once_keep_the_higher_score(browser, site):
+    tabs = []
+    for number, paces in [(7, FOR_24), (137, FOR_6)]:
+        tabs.append(open_show(browser, site, number))
+        browser.run("playToLastAnswer", paces)
+
+    moment = round(time.time() * 1000) + 1000
+    for browser.session in tabs:
+        browser.run("planEnding", moment)
+    browser.run("awaitCredits")
+    crash(browser)
+    open_show(browser, site, 1)
+    browser.run("play", FOR_6)
+    expect_credits(browser, best=24, reels=18)
+
+
 def the_best_is_the_highest_since_clearing_whatever_happens(browser, site):
     """Each round draws some events, crashes, and plays a show to read the best.
 
@@ -117,6 +141,7 @@ def the_best_is_the_highest_since_clearing_whatever_happens(browser, site):
 for check in [
     a_new_best_outlasts_a_crash,
     clearing_outlasts_a_crash,
+    tabs_that_finish_at_once_keep_the_higher_score,
     the_best_is_the_highest_since_clearing_whatever_happens,
 ]:
     with site_in_chromium() as (browser, site):

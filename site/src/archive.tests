@@ -1,7 +1,11 @@
 // What's saved as a show is played, and what a replay is told.
 import test_tabs { css, wait }
 import ./rules/playbill { Program }
-import ./visitor { answer_rightly, choose, is_seen_before, open_show, play_first_act, play_for_22 }
+import ./reader { clear_logbook }
+import ./visitor {
+  answer_rightly, choose, is_seen_before, no_best_yet, open_show, play_first_act, play_for_22,
+  play_for_6, saved_best,
+}
 
 with test_tabs
 
@@ -32,7 +36,20 @@ test "one answer that was seen before is enough to keep a show from the best" {
   tab.reload()
   choose(tab, "Start the show")
   expect answer_rightly(tab, Program(7, none)) == [true] + List.filled(11, false)
-  expect tab.is_visible("You have no best score yet.") and tab.stored(:local, "most-stars") is none
+  expect tab.is_visible(no_best_yet) and saved_best(tab) == no_best_yet
+}
+
+test "a best from an earlier version is kept until it's cleared" {
+  set_time_limit(120s)
+  tab = open_show(137)
+  tab.store(:local, "most-stars", "10")
+  tab.reload()
+  play_for_6(tab)
+  expect tab.is_visible("Your best is 10.")
+  clear_logbook(tab, "Clear it")
+  tab.reload()
+  play_for_6(tab)
+  expect tab.is_visible("Your best is 6.")
 }
 
 test "a key that's pressed again doesn't make an answer its own repeat" {
@@ -54,7 +71,7 @@ test "with the storage full, a whole show plays, and the page says that it could
   expect tab.is_visible("22 stars out of 30")
   expect tab.texts(css(".trouble")) == ["This browser couldn't save the logbook."]
 
-  // Once there's room, the answers that were waiting are saved along with the next.
+  // Once there's room, all that was waiting is saved along with the next answer.
   tab.set_storage_full(false)
   choose(tab, "Another show")
   choose(tab, "That looks natural")
@@ -62,5 +79,5 @@ test "with the storage full, a whole show plays, and the page says that it could
   tab.visit("/?show=7")
   choose(tab, "Start the show")
   choose(tab, "That looks natural")
-  expect is_seen_before(tab)
+  expect is_seen_before(tab) and saved_best(tab) == "Your best is 22."
 }

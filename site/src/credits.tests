@@ -1,6 +1,8 @@
 import test_tabs { BrowserTab, css, wait }
 import ./rules/playbill { Playbill }
-import ./visitor { choose, open_show, play_first_act, play_second_act, play_speed_reels }
+import ./visitor {
+  choose, open_show, play_first_act, play_second_act, play_speed_reels, saved_best,
+}
 
 with test_tabs
 
@@ -31,7 +33,7 @@ test "the credits state the gravity that the guesses point to, and list each ree
   tab.click("Challenge a friend")
   challenge = tab.copied() else panic("nothing was copied")
   expect challenge.contains("12.4 m/s² of gravity. ★ 19/30.") and challenge.ends_with("/?show=7")
-  expect tab.is_visible("Your best is 19.") and tab.stored(:local, "most-stars") == "19"
+  expect tab.is_visible("Your best is 19.")
 
   wait(1s)
   choose(tab, "Another show")
@@ -49,6 +51,7 @@ test "the credits state the gravity that the guesses point to, and list each ree
   titles = linked.first_act.reels.map(reel => reel.setting.title)
     + linked.second_act.reels.map(reel => reel.setting.title)
   expect number != 7 and column(tab, 2) == titles.map(title => copy title)
+  expect saved_best(tab) == "Your best is 19."
 }
 
 // The true paces add up to 2, which leaves the films a third of a notch too slow on average.
@@ -62,5 +65,5 @@ test "someone who never pedals earns nothing for it, and keeps an earlier best" 
   expect tab.is_visible("That's nearest to Earth, but you never settled.")
   expect tab.texts(css(".credits dd")) == ["9.8 m/s²", "2.8 to 26.2 m/s²", "0 of 3"]
   expect tab.is_visible("6 stars out of 30") and tab.is_visible("Your best is 21.")
-  expect tab.stored(:local, "most-stars") == "21"
+  expect saved_best(tab) == "Your best is 21."
 }

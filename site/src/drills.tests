@@ -1,7 +1,7 @@
 import test_tabs { BrowserTab, css, role, wait }
 import ./reader { open_logbook, read_logbook }
 import ./rules/pace
-import ./visitor { choose, is_seen_before, open_show, play_speed_reels }
+import ./visitor { choose, is_seen_before, no_best_yet, open_show, play_speed_reels, saved_best }
 
 with test_tabs
 
@@ -87,6 +87,7 @@ Loaded is Random {
 test "a perfect drill earns 18 stars, and leaves the best alone" with Random = Loaded {} {
   set_time_limit(120s)
   rehearsal = open_show(7, browser: "rehearsal")
+  rehearsal.store(:local, "most-stars", "10")
   start_drill(rehearsal, "Drill swings")
   reels = sit_through(rehearsal)
   rehearsal.close()
@@ -95,8 +96,9 @@ test "a perfect drill earns 18 stars, and leaves the best alone" with Random = L
   tab.store(:local, "most-stars", "10")
   start_drill(tab, "Drill swings")
   play_speed_reels(tab, reels.map(reel => reel.true_pace))
-  expect tab.is_visible("18 stars out of 18") and tab.stored(:local, "most-stars") == "10"
+  expect tab.is_visible("18 stars out of 18")
   expect read_logbook(tab)[..2] == ["Falls None yet", "Swings 6 9.8 m/s² 0%"]
+  expect saved_best(tab) == "Your best is 10."
 }
 
 test "a drill of models goes straight to its six trick reels" {
@@ -113,13 +115,13 @@ test "a drill of models goes straight to its six trick reels" {
   tab.press("enter")
   tab.press("enter")
   wait(1s)
-  expect tab.is_visible("6 stars out of 12") and tab.stored(:local, "most-stars") is none
+  expect tab.is_visible("6 stars out of 12")
   expect read_logbook(tab)[2..] == ["All None yet", "0 of 3, 1 of 1, 1 of 1, 1 of 1"]
 
   choose(tab, "Drill again")
   expect tab.is_visible("Full size, or a slowed-down model?")
   tab.reload()
-  expect tab.is_visible("Start the show")
+  expect tab.is_visible("Start the show") and saved_best(tab) == no_best_yet
 }
 
 test "a show offers drills at its title and its credits, and nowhere between" {
@@ -151,8 +153,9 @@ test "a drill of four falls has each setting once" with Random = Loaded {} {
   start_drill_of(tab, "4", "Drill falls")
   expect tab.is_visible("Reel 1 of 4") and tab.count(css(".progress li")) == 4
   play_speed_reels(tab, reels.map(reel => reel.true_pace))
-  expect tab.is_visible("12 stars out of 12") and tab.stored(:local, "most-stars") is none
+  expect tab.is_visible("12 stars out of 12")
   expect read_logbook(tab)[..2] == ["Falls 4 9.8 m/s² 0%", "Swings None yet"]
+  expect saved_best(tab) == no_best_yet
 }
 
 test "Drill again repeats the drill that has ended, whatever the box now holds" {
@@ -177,6 +180,7 @@ test "Drill again repeats the drill that has ended, whatever the box now holds" 
 test "two drills of twelve swings are the first 12 and the latest 12" with Random = Loaded {} {
   set_time_limit(300s)
   rehearsal = open_show(7, browser: "rehearsal")
+  rehearsal.store(:local, "most-stars", "10")
   start_drill_of(rehearsal, "12", "Drill swings")
   first = sit_through(rehearsal, length: 12)
   choose(rehearsal, "Drill again")
@@ -196,7 +200,7 @@ test "two drills of twelve swings are the first 12 and the latest 12" with Rando
   expect tab.is_visible("36 stars out of 36")
   tab.reload()
   expect read_logbook(tab)[1] == "Swings 24 10.4 m/s² 6% First 12: 9% Latest 12: 3%"
-  expect tab.stored(:local, "most-stars") == "10"
+  expect saved_best(tab) == "Your best is 10."
 }
 
 const what_to_type = "Type an even number from 4 to 12."

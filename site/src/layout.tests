@@ -1,8 +1,6 @@
 import test_tabs { BrowserTab, css }
-import ./reader { open_logbook, store_guess }
-import ./visitor {
-  choose, open_show, play_first_act, play_for_22, play_second_act, play_speed_reels,
-}
+import ./reader { clear_logbook, open_logbook, store_guess }
+import ./visitor { choose, no_best_yet, open_show, play_first_act, play_for_22, play_speed_reels, replay_for_6 }
 
 with test_tabs
 
@@ -189,11 +187,11 @@ test "the credits fit a phone without scrolling, even with all that they may hav
   play_for_22(tab)
   expect tab.bounding_box(css(".house")).height <= 760.0
 
+  clear_logbook(tab, "Clear it")
   tab.store_file("logbook/torn", "?")
-  tab.store(:local, "most-stars", none)
   tab.reload()
-  play_first_act(tab, [0, 0, 0, 0, 0, 0])
-  play_second_act(tab, ["A model", "A model", "A model", "A model", "A model", "A model"])
+  replay_for_6(tab)
+  expect tab.is_visible(no_best_yet)
   expect tab.count(css(".seen, .trouble")) == 2 and tab.has_text(css(".credits"), "never settled")
   expect tab.bounding_box(css(".house")).height <= 760.0 and misfits(tab) == []
 }

@@ -3,7 +3,10 @@ import ./reader {
   blank, clear_logbook, figures_on, no_calls, open_logbook, read_logbook, store_guess,
 }
 import ./rules/playbill { Program }
-import ./visitor { answer_rightly, choose, is_seen_before, open_show, play_first_act, play_for_22 }
+import ./visitor {
+  answer_rightly, choose, is_seen_before, no_best_yet, open_show, play_first_act, play_for_22,
+  saved_best,
+}
 
 with test_tabs
 
@@ -145,6 +148,8 @@ test "clearing also forgets what there was no room to save" {
   expect tab.is_visible("You have no best score yet.") and read_logbook(tab) == blank
   tab.reload()
   expect read_logbook(tab) == blank and tab.stored(:local, "most-stars") is none
+  tab.set_storage_full(false)
+  expect saved_best(tab) == no_best_yet
 }
 
 test "what can't be read is reported and kept until it's cleared, and the show plays on" {

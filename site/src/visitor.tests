@@ -45,6 +45,28 @@ pub fn play_for_22(tab: BrowserTab) {
   play_second_act(tab, ["Full size", "A model", "Full size", "A model", "A model", "Full size"])
 }
 
+// Three of the trick reels are models, so this earns 6 stars in any show.
+pub fn play_for_6(tab: BrowserTab) {
+  play_first_act(tab, [0, 0, 0, 0, 0, 0])
+  play_second_act(tab, ["A model", "A model", "A model", "A model", "A model", "A model"])
+}
+
+// Plays to the credits without setting the best, by answering the first reel twice.
+pub fn replay_for_6(tab: BrowserTab) {
+  play_first_act(tab, [0])
+  tab.reload()
+  play_for_6(tab)
+}
+
+// What the credits say of the best on a new visit. It adds a show's answers to the logbook.
+pub fn saved_best(tab: BrowserTab) -> Text {
+  tab.visit("/?show=500")
+  replay_for_6(tab)
+  tab.texts(css(".best")).join(" ")
+}
+
+pub const no_best_yet = "You have no best score yet."
+
 // Gives the right answer to each reel of this program, from its first reel on. Returns whether each
 // report said that the reel had been seen before.
 pub fn answer_rightly(tab: BrowserTab, program: Program) -> List<Bool> {

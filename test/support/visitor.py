@@ -47,6 +47,14 @@ function pedal(pace) {
 
 // Plays from the title to the credits, with these guesses and "A model" six times.
 async function play(paces) {
+  await playToLastAnswer(paces);
+  await choose("Next");
+  await awaitCredits();
+}
+
+const awaitCredits = async () => { await button("Another show") };
+
+async function playToLastAnswer(paces) {
   await choose("Start the show");
   for (const pace of paces) {
     await button("That looks natural");
@@ -54,10 +62,10 @@ async function play(paces) {
     for (const label of ["That looks natural", "Next"]) await choose(label);
   }
   await choose("Start part two");
-  for (let reel = 0; reel < 6; reel++) {
-    for (const label of ["A model", "Next"]) await choose(label);
+  await choose("A model");
+  for (let reel = 1; reel < 6; reel++) {
+    for (const label of ["Next", "A model"]) await choose(label);
   }
-  await button("Another show");
 }
 """
 
