@@ -81,3 +81,22 @@ test "with the storage full, a whole show plays, and the page says that it could
   choose(tab, "That looks natural")
   expect is_seen_before(tab) and saved_best(tab) == "Your best is 22."
 }
+
+const damaged = "Some of the logbook couldn't be read."
+
+test "a damaged best is reported until it's cleared, and new bests still count" {
+  set_time_limit(120s)
+  tab = open_show(7)
+  tab.store(:local, "most-stars", "2x")
+  tab.reload()
+  expect tab.texts(css(".trouble")) == [damaged]
+  play_for_6(tab)
+  expect tab.texts(css(".trouble, .best")) == [damaged, "Your best is 6."]
+  tab.reload()
+  expect tab.texts(css(".trouble")) == [damaged] and tab.stored(:local, "most-stars") == "2x"
+
+  clear_logbook(tab, "Clear it")
+  expect tab.count(css(".trouble")) == 0
+  tab.reload()
+  expect tab.count(css(".trouble")) == 0
+}
