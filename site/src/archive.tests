@@ -100,3 +100,41 @@ test "a damaged best is reported until it's cleared, and new bests still count" 
   tab.reload()
   expect tab.count(css(".trouble")) == 0
 }
+
+test "whatever the page keeps is reported if it's damaged, and kept until it's cleared" {
+  set_time_limit(120s)
+  (is_record, key) = each(
+    (false, "most-stars"),
+    (true, "bests/torn"),
+    (true, "logbook/torn"),
+    (true, "most-stars-removals/count"),
+  )
+  tab = open_show(7)
+  for text in ["", "2x", "2.5", `"9"`, "[9]", "-1", "99999999999999999999"] {
+    if is_record { tab.store_file(key, text) } else { tab.store(:local, key, text) }
+    tab.reload()
+    expect tab.texts(css(".trouble")) == [damaged]
+    expect (if is_record { tab.stored_file(key)?.text() } else { tab.stored(:local, key) }) == text
+
+    clear_logbook(tab, "Clear it")
+    expect tab.count(css(".trouble")) == 0
+    tab.reload()
+    expect tab.count(css(".trouble")) == 0
+  }
+}
+
+test "a saved best is damaged just when no show could have earned it" {
+  (text, warnings) = each(("0", 0), ("30", 0), ("31", 1))
+  tab = open_show(7)
+  tab.store(:local, "most-stars", text)
+  tab.reload()
+  expect tab.count(css(".trouble")) == warnings
+}
+
+// Earlier versions wrote this in clearing the logbook, just before they removed the key.
+test "a saved best of null is no best, and no damage" {
+  tab = open_show(7)
+  tab.store(:local, "most-stars", "null")
+  tab.reload()
+  expect tab.count(css(".trouble")) == 0
+}
