@@ -128,6 +128,8 @@ the page warns you. Clearing lasts in the same way, and a best from an earlier v
   with two tabs that finish at the same instant. Each new best has a record of its own.
 - Tested, over drawn runs of shows, clearings, saves by an earlier version and crashes that undo what
   localStorage was given: the best is the highest score since the last clearing.
+- Tested: each kind of thing that's saved, damaged in seven ways, brings the warning and is kept until
+  the logbook is cleared.
 
 **The logbook tells nothing about a reel that hasn't been answered.**
 - Checked by the compiler: it can read nothing of the game for itself but the pace, and only the step
@@ -203,6 +205,8 @@ Nobody has listened to the pianist. The tests check only some of its notes, and 
   first. The other's report then gains its "Seen before".
 - An answer that can't be read is left out of the figures, while the rest still count and new ones
   are logged. Its reel counts as fresh, so a replay of that may be logged, and may set the best.
+- A best that can't be read, or that no show could earn, is treated likewise. The page says "Some of
+  the logbook couldn't be read." until you clear the logbook, and new bests still count.
 - An answer or a best that couldn't be saved stays in its tab's logbook, and is tried again with the
   next answer.
 - Earlier versions kept the best as `most-stars` in localStorage. It's copied from there, and left

@@ -8,6 +8,8 @@ sys.dont_write_bytecode = True
 from support.chromium import site_in_chromium
 from support.visitor import FOR_6, FOR_24, HASTE, STEPS, expect
 
+DAMAGED = "Some of the logbook couldn't be read."
+
 HELPERS = STEPS + HASTE + """
 const readLocal = () => ({ ...localStorage });
 
@@ -89,6 +91,20 @@ def clearing_outlasts_a_crash(browser, site):
     expect_credits(browser, best=6, reels=6)
 
 
+def clearing_a_damaged_best_outlasts_a_crash(browser, site):
+    open_show(browser, site, 7)
+    browser.run("saveOldBest", "2x")
+    restart(browser)
+    open_show(browser, site, 7)
+    browser.run("openLogbook")
+    expect(browser.run("texts", ".logbook .trouble"), [DAMAGED], "The warning")
+    browser.run("clear")
+    crash(browser)
+    open_show(browser, site, 7)
+    browser.run("play", FOR_6)
+    expect_credits(browser, best=6, reels=6)
+
+
 def tabs_that_finish_at_once_keep_the_higher_score(browser, site):
     tabs = []
     for number, paces in [(7, FOR_24), (137, FOR_6)]:
@@ -141,6 +157,7 @@ def the_best_is_the_highest_since_clearing_whatever_happens(browser, site):
 for check in [
     a_new_best_outlasts_a_crash,
     clearing_outlasts_a_crash,
+    clearing_a_damaged_best_outlasts_a_crash,
     tabs_that_finish_at_once_keep_the_higher_score,
     the_best_is_the_highest_since_clearing_whatever_happens,
 ]:

@@ -39,6 +39,14 @@ test "one answer that was seen before is enough to keep a show from the best" {
   expect tab.is_visible(no_best_yet) and saved_best(tab) == no_best_yet
 }
 
+test "a perfect show sets a best of 30" {
+  set_time_limit(120s)
+  tab = open_show(7)
+  choose(tab, "Start the show")
+  _ = answer_rightly(tab, Program(7, none))
+  expect saved_best(tab) == "Your best is 30." and tab.count(css(".trouble")) == 0
+}
+
 test "a best from an earlier version is kept until it's cleared" {
   set_time_limit(120s)
   tab = open_show(137)

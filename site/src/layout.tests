@@ -1,6 +1,8 @@
 import test_tabs { BrowserTab, css }
 import ./reader { clear_logbook, open_logbook, store_guess }
-import ./visitor { choose, no_best_yet, open_show, play_first_act, play_for_22, play_speed_reels, replay_for_6 }
+import ./visitor {
+  choose, no_best_yet, open_show, play_first_act, play_for_22, play_speed_reels, replay_for_6,
+}
 
 with test_tabs
 

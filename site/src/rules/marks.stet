@@ -7,6 +7,9 @@ import ./reels { SpeedReel, Tempo, TrickReel }
 pub const stars_per_guess = 3
 pub const stars_per_call = 2
 
+// What a whole show can earn, with six reels of each kind.
+pub type Score = Int where 0 <= it <= 6 * (stars_per_guess + stars_per_call)
+
 // The pace that the player settled on for a speed reel.
 pub data Guess { reel: SpeedReel, pace: Pace }
 pub Guess is Json

@@ -2,24 +2,28 @@
 import page
 import storage
 import ../rules/logbook { Entry }
+import ../rules/marks { Score }
 
 // Records outlast a crash. Each answer has one of its own, and so does each score that has been the
 // best, so that no tab can overwrite another's.
 live records = storage.records<Entry>("logbook", shows_notice: false)
-live bests = storage.records<Int>("bests", shows_notice: false)
+live bests = storage.records<Score>("bests", shows_notice: false)
 
 // Earlier versions kept the best in localStorage, where a crash can undo its removal. So its
 // removals are counted both there and in a record, and if localStorage has fewer, it's out of date.
 const old_best_key = "most-stars"
 const removals_key = "most-stars-removals"
-live old_best = storage.slot<Int?>(old_best_key, none)
-live removals = storage.records<Int>(removals_key, shows_notice: false)
+live old_best = storage.slot<Score?>(old_best_key, none)
+live removals = storage.records<Size>(removals_key, shows_notice: false)
 
 pub live entries = @records.all.values()
 pub live best_stars = (@bests.all.values() + [@old_best.value].filter_map(it => it)).max()
 pub live is_loading = @records.is_loading or @bests.is_loading or @removals.is_loading
 live is_unavailable = @records.is_unavailable or @bests.is_unavailable or @removals.is_unavailable
 live has_failed = @records.has_failed or @bests.has_failed or @removals.has_failed
+
+live is_damaged = @old_best.is_unreadable
+  or not (@records.unreadable + @bests.unreadable + @removals.unreadable).is_empty()
 
 pub fn save(entry: Entry) {
   @records.set("{entry.stamp.sitting}-{entry.reel.place}", entry)
@@ -32,7 +36,7 @@ pub fn save(entry: Entry) {
   if @removals.has_failed { @removals.set("count", recorded_removals()) }
 }
 
-pub fn offer_as_best(stars: Int) {
+pub fn offer_as_best(stars: Score) {
   if @bests.all.all((_, kept) => kept < stars) { @bests.set(page.uuid(), stars) }
 }
 
@@ -50,6 +54,7 @@ task take_over_old_best {
 pub fn clear() {
   for key in @records.all.keys() + @records.unreadable { @records.remove(key) }
   for key in @bests.all.keys() + @bests.unreadable { @bests.remove(key) }
+  for key in copy @removals.unreadable { @removals.remove(key) }
 
   if Storage.get(:local, old_best_key) is not none {
     count = max(local_removals(), recorded_removals()) + 1
@@ -58,9 +63,11 @@ pub fn clear() {
   }
 }
 
-fn local_removals() -> Int { Storage.get(:local, removals_key)?.to_int() else 0 }
+fn local_removals() -> Size {
+  Size.of(Storage.get(:local, removals_key)?.to_int() else 0) else 0
+}
 
-fn recorded_removals() -> Int { @removals.all.get("count") else 0 }
+fn recorded_removals() -> Size { @removals.all.get("count") else 0 }
 
 fn remove_old_best(count: Int) {
   _ = Storage.set(:local, old_best_key, none)
@@ -71,7 +78,7 @@ fn remove_old_best(count: Int) {
 pub view Trouble() {
   if @is_unavailable {
     <p class="trouble" role="alert">"The logbook couldn't be read."</p>
-  } else if not @records.unreadable.is_empty() {
+  } else if @is_damaged and not @is_loading {
     <p class="trouble" role="alert">"Some of the logbook couldn't be read."</p>
   }
 
