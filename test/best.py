@@ -125,14 +125,14 @@ def the_best_is_the_highest_since_clearing_whatever_happens(browser, site):
     """Each round draws some events, crashes, and plays a show to read the best.
 
     Killing a browser is slow, so these crashes only do what a real one may: they put localStorage
-    back as it was at some moment in the round.
+    back as it was before one of the round's events.
     """
     draw = random.Random(1)
     scores, history = [], []
     open_show(browser, site, 0)
-    for number in range(1, 15):
+    for number in range(1, 17):
         moments = [browser.run("readLocal")]
-        for event in draw.choices(["old best", "clear"], k=draw.randint(0, 3)):
+        for event in draw.choices(["old best", "clear"], k=draw.randint(1, 4)):
             if event == "clear":
                 clear(browser)
                 scores = []
@@ -144,7 +144,7 @@ def the_best_is_the_highest_since_clearing_whatever_happens(browser, site):
             moments.append(browser.run("readLocal"))
 
         browser.visit(f"{site}/nowhere")
-        browser.run("writeLocal", draw.choice(moments))
+        browser.run("writeLocal", draw.choice(moments[:-1]))
         browser.visit(f"{site}/?show={number}")
         browser.run("play", [draw.randint(-20, 20) for _ in range(6)])
         browser.run("awaitSaves")
