@@ -94,13 +94,12 @@ async function measure(...pngs) {
 
 def photograph(browser, color, shows_heads):
     browser.run("paint", color, shows_heads)
-    return browser.call("Page.captureScreenshot", optimizeForSpeed=True)["data"]
+    return browser.screenshot()
 
 
 def faults_of(browser, stage):
     for width, height in WINDOWS:
-        size = {"width": width, "height": height, "deviceScaleFactor": 1, "mobile": False}
-        browser.call("Emulation.setDeviceMetricsOverride", **size)
+        browser.resize(width, height)
         shots = [("white", True), ("white", False), ("black", False)]
         reach, contrast = browser.run("measure", *[photograph(browser, *shot) for shot in shots])
         if reach > GROUND:

@@ -75,6 +75,19 @@ class Chromium:
             sys.exit(f"{function}: {reply['exceptionDetails']}")
         return reply["result"].get("value")
 
+    def resize(self, width, height, density=1):
+        size = {"width": width, "height": height, "deviceScaleFactor": density, "mobile": False}
+        self.call("Emulation.setDeviceMetricsOverride", **size)
+
+    def set_colors(self, scheme, is_forced):
+        self.call("Emulation.setEmulatedMedia", features=[
+            {"name": "prefers-color-scheme", "value": scheme},
+            {"name": "forced-colors", "value": "active" if is_forced else "none"},
+        ])
+
+    def screenshot(self):
+        return self.call("Page.captureScreenshot", optimizeForSpeed=True)["data"]
+
     def close(self):
         self.process.stdin.close()
         self.process.wait()

@@ -1,0 +1,95 @@
+#!/usr/bin/env python3
+"""In any colors, the page shows the true result. This looks at screenshots of the built site."""
+import sys
+
+sys.dont_write_bytecode = True
+from support.chromium import site_in_chromium
+from support.visitor import HASTE, STEPS, expect
+
+HELPERS = STEPS + HASTE + """
+const boxes = selector => [...document.querySelectorAll(selector)].map(it => it.getBoundingClientRect());
+let shot;
+
+async function look(png) {
+  const bytes = Uint8Array.from(atob(png), letter => letter.charCodeAt(0));
+  const image = await createImageBitmap(new Blob([bytes]));
+  const pen = new OffscreenCanvas(image.width, image.height).getContext("2d");
+  pen.drawImage(image, 0, 0);
+  shot = pen.getImageData(0, 0, image.width, image.height);
+}
+
+function lightAt(x, y) {
+  const at = 4 * (Math.floor(y * devicePixelRatio) * shot.width + Math.floor(x * devicePixelRatio));
+  return (shot.data[at] + shot.data[at + 1] + shot.data[at + 2]) / 765;
+}
+
+// Whether a point of a box, given as shares of its size, stands out from what's just above the box.
+function isInked(box, across, down, contrast = 0.4) {
+  const light = lightAt(box.x + across * box.width, box.y + down * box.height);
+  return Math.abs(light - lightAt(box.x - 1, box.y - 2)) > contrast;
+}
+
+// However faint it is, a star that's filled in counts as solid.
+const stars = () => boxes(".stars > *").map(box => isInked(box, 0.5, 0.55, 0.1) ? "solid" : "hollow");
+
+function shapeIn(box) {
+  if (!isInked(box, 0.5, 0.5)) return "nothing";
+  if (box.height < 3) return "line";
+  return isInked(box, 0.22, 0.3) ? "disc" : "triangle";
+}
+
+function readChart() {
+  const [plot] = boxes(".chart ol");
+  const middle = plot.y + plot.height / 2;
+  const paper = lightAt(plot.x + 1, plot.y + 1);
+  const hasLineAt = x => [-1, -0.5, 0, 0.5].some(dy => Math.abs(lightAt(x, middle + dy) - paper) > 0.4);
+  const side = box => Math.sign(Math.round(middle - box.y - box.height / 2));
+  return {
+    line: boxes(".chart li").every(column => hasLineAt(column.x + 2)),
+    marks: boxes(".chart .mark").map(box => [shapeIn(box), side(box)]),
+    legend: boxes(".legend i").map(shapeIn),
+  };
+}
+
+async function answer(label, pace) {
+  await button(label);
+  if (pace != null) pedal(pace);
+  await choose(label);
+}
+"""
+
+COLORS = [("dark", True), ("light", True)]
+
+# These are 143, 57, 44, 82, 113 and 80 rpm, and then show 7's first three trick reels.
+ANSWERS = [("That looks natural", pace) for pace in [30, -2, -11, 11, 22, 10]] + [("A model", None)] * 3
+STARS = [(0, 3), (1, 3), (2, 3), (3, 3), (3, 3), (3, 3), (0, 2), (0, 2), (2, 2)]
+
+CHART = {
+    "line": True,
+    "marks": [["triangle", 1], ["disc", 1], ["disc", 1], ["triangle", 0], ["disc", 0], ["disc", 0]],
+    "legend": ["disc", "triangle", "line"],
+}
+
+
+def expect_in_any_colors(browser, reading, expected, what):
+    for colors in COLORS:
+        browser.set_colors(*colors)
+        browser.run("look", browser.screenshot())
+        expect(browser.run(reading), expected, f"{what}, in the colors {colors}")
+
+
+with site_in_chromium() as (browser, site):
+    browser.open_tab(f"{site}/?show=7", HELPERS)
+    browser.resize(900, 900, density=2)
+    browser.run("choose", "Start the show")
+    for reel, (given, (earned, most)) in enumerate(zip(ANSWERS, STARS), 1):
+        browser.run("answer", *given)
+        expected = ["solid"] * earned + ["hollow"] * (most - earned)
+        expect_in_any_colors(browser, "stars", expected, f"Reel {reel}'s stars")
+        browser.run("choose", "Next")
+        if reel == 6:
+            browser.run("choose", "Start part two")
+
+    browser.run("openLogbook")
+    browser.run("pause", 500)  # It fades in.
+    expect_in_any_colors(browser, "readChart", CHART, "The chart")
