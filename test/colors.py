@@ -51,6 +51,26 @@ function readChart() {
   };
 }
 
+// The smallest parts of the page, or of its dialog, that can be told from what's around them.
+function partsThatShow() {
+  const parts = [...(document.querySelector("dialog") ?? document.body).querySelectorAll("*")];
+  return parts.flatMap((part, at) => {
+    const box = part.getBoundingClientRect();
+    if (part.children.length || !part.checkVisibility() || box.width * box.height < 2) return [];
+    let least = 1, most = 0;
+    for (let y = box.top - 1; y < box.bottom + 1; y += 0.5) {
+      for (let x = box.left - 1; x < box.right + 1; x += 0.5) {
+        least = Math.min(least, lightAt(x, y));
+        most = Math.max(most, lightAt(x, y));
+      }
+    }
+    return most - least > 0.3 && part.tagName != "CANVAS" ? [`${at} ${part.cloneNode().outerHTML}`] : [];
+  });
+}
+
+// Waits for whatever is fading or rolling in.
+const settle = async () => { await Promise.all(document.getAnimations().map(it => it.finished)) };
+
 async function answer(label, pace) {
   await button(label);
   if (pace != null) pedal(pace);
@@ -58,7 +78,8 @@ async function answer(label, pace) {
 }
 """
 
-COLORS = [("dark", True), ("light", True)]
+# Each is the device's scheme, and whether its colors are forced.
+COLORS = [("dark", False), ("light", False), ("dark", True), ("light", True)]
 
 # These are 143, 57, 44, 82, 113 and 80 rpm, and then show 7's first three trick reels.
 ANSWERS = [("That looks natural", pace) for pace in [30, -2, -11, 11, 22, 10]] + [("A model", None)] * 3
@@ -71,25 +92,46 @@ CHART = {
 }
 
 
-def expect_in_any_colors(browser, reading, expected, what):
+def read_in_each_of_the_colors(browser, reading):
     for colors in COLORS:
         browser.set_colors(*colors)
+        browser.run("settle")
         browser.run("look", browser.screenshot())
-        expect(browser.run(reading), expected, f"{what}, in the colors {colors}")
+        yield colors, browser.run(reading)
+
+
+def expect_in_any_colors(browser, reading, expected, what):
+    for colors, seen in read_in_each_of_the_colors(browser, reading):
+        expect(seen, expected, f"{what}, in the colors {colors}")
+
+
+def expect_nothing_to_vanish(browser, what):
+    (_, usual), *others = read_in_each_of_the_colors(browser, "partsThatShow")
+    expect(len(usual) > 10, True, f"{what} has parts that show")
+    for colors, seen in others:
+        expect([part for part in usual if part not in seen], [], f"{what} loses, in {colors}")
 
 
 with site_in_chromium() as (browser, site):
     browser.open_tab(f"{site}/?show=7", HELPERS)
     browser.resize(900, 900, density=2)
+    expect_nothing_to_vanish(browser, "The title")
     browser.run("choose", "Start the show")
     for reel, (given, (earned, most)) in enumerate(zip(ANSWERS, STARS), 1):
+        if reel in [1, 7]:
+            expect_nothing_to_vanish(browser, f"Reel {reel}")
         browser.run("answer", *given)
         expected = ["solid"] * earned + ["hollow"] * (most - earned)
         expect_in_any_colors(browser, "stars", expected, f"Reel {reel}'s stars")
+        if reel in [2, 9]:
+            expect_nothing_to_vanish(browser, f"Reel {reel}'s report")
         browser.run("choose", "Next")
         if reel == 6:
             browser.run("choose", "Start part two")
 
+    for label in ["A model", "Next"] * 3:
+        browser.run("choose", label)
+    expect_nothing_to_vanish(browser, "The last screen")
     browser.run("openLogbook")
-    browser.run("pause", 500)  # It fades in.
+    expect_nothing_to_vanish(browser, "The logbook")
     expect_in_any_colors(browser, "readChart", CHART, "The chart")
