@@ -154,6 +154,11 @@ is, each answer is logged once, and it never sets the best score.
 - The box, its line, the buttons and "Drill again" are only tested, as is saving the answers, with
   drills of each length. So is that the first thousand show numbers give the reels they always have.
 
+**In any colors, only the stars that you earned are solid, and the chart can be read.**
+- Tested, on screenshots of the built site, dark and light, with and without Chromium's emulation of
+  forced colors: which stars are solid in nine reports, and the chart's line, marks and legend. On
+  seven screens, whatever stands out in the page's own colors does so in the others.
+
 **The page fits its window.**
 - Tested, in Chromium, for one show: at each kind of stage, in windows from 320 to 1,920 pixels
   wide, no control, caption or picture is off to one side or on top of another. The same goes for
@@ -222,8 +227,8 @@ Nobody has listened to the pianist. The tests check only some of its notes, and 
 
 ## The code
 
-It's all in site/src, but for the scripts that drive the built site. test/overlays.py looks at what
-the page lays over the picture, and test/logbook.py and test/best.py use the browser's real storage.
+It's all in site/src, but for the scripts that drive the built site. In test/, overlays.py and
+colors.py look at screenshots, and logbook.py and best.py use the browser's real storage.
 
 | Where | What |
 |-|-|

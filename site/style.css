@@ -222,7 +222,7 @@ button.primary:enabled:hover { background: #f2cd83 }
 .report p + p, .best { color: var(--faded) }
 .report p.seen { color: var(--gold); font-style: italic }
 
-.stars { margin-inline-start: 0.6rem; color: #4a3b2a; font-style: normal; white-space: nowrap }
+.stars { margin-inline-start: 0.6rem; color: var(--faded); font-style: normal; white-space: nowrap }
 .stars .earned { color: var(--gold) }
 
 /* Dialogs */
@@ -326,6 +326,22 @@ dialog.logbook h3 {
 .drills button { padding-inline: 0.3rem }
 dialog.logbook .aside { margin-top: 0.3rem; color: var(--faded); font-size: 0.85rem; text-align: center }
 dialog.logbook .clear { display: flex; margin: 0.75rem auto 0; color: var(--faded) }
+
+/* Forced colors drop backgrounds, so whatever is drawn with one takes the player's colors here. */
+@media (forced-colors: active) {
+  .progress li, .chart :is(ol, i) { forced-color-adjust: none }
+  .progress li { background: Canvas; color: CanvasText }
+  .progress li.current { background: CanvasText; color: Canvas }
+
+  .chart ol {
+    outline-color: Canvas;
+    background: linear-gradient(CanvasText 0 0) center / 100% 1px no-repeat Canvas;
+    box-shadow: 0 0 0 calc(0.4rem + 1px) CanvasText;
+  }
+
+  .chart :is(.fall, .swing, .true-speed) { background: CanvasText }
+  .chart .stem { background: GrayText }
+}
 
 /* Smaller windows */
 

@@ -30,7 +30,7 @@ function isInked(box, across, down, contrast = 0.4) {
 }
 
 // However faint it is, a star that's filled in counts as solid.
-const stars = () => boxes(".stars > *").map(box => isInked(box, 0.5, 0.55, 0.1) ? "solid" : "hollow");
+const stars = () => boxes(".stars > *").map(box => isInked(box, 0.5, 0.45, 0.1) ? "solid" : "hollow");
 
 function shapeIn(box) {
   if (!isInked(box, 0.5, 0.5)) return "nothing";
@@ -53,7 +53,7 @@ function readChart() {
 
 // The smallest parts of the page, or of its dialog, that can be told from what's around them.
 function partsThatShow() {
-  const parts = [...(document.querySelector("dialog") ?? document.body).querySelectorAll("*")];
+  const parts = [...(document.querySelector("dialog") ?? document.body).querySelectorAll(":not(canvas)")];
   return parts.flatMap((part, at) => {
     const box = part.getBoundingClientRect();
     if (part.children.length || !part.checkVisibility() || box.width * box.height < 2) return [];
@@ -64,7 +64,7 @@ function partsThatShow() {
         most = Math.max(most, lightAt(x, y));
       }
     }
-    return most - least > 0.3 && part.tagName != "CANVAS" ? [`${at} ${part.cloneNode().outerHTML}`] : [];
+    return most - least > 0.3 ? [`${at} ${part.cloneNode().outerHTML}`] : [];
   });
 }
 
@@ -114,7 +114,7 @@ def expect_nothing_to_vanish(browser, what):
 
 with site_in_chromium() as (browser, site):
     browser.open_tab(f"{site}/?show=7", HELPERS)
-    browser.resize(900, 900, density=2)
+    browser.resize(390, 820, density=2)
     expect_nothing_to_vanish(browser, "The title")
     browser.run("choose", "Start the show")
     for reel, (given, (earned, most)) in enumerate(zip(ANSWERS, STARS), 1):

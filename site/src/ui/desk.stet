@@ -127,6 +127,8 @@ view SeenBefore() {
 
 view Stars(earned: Int, most: Int) {
   <span class="stars" role="img" aria-label="{earned} of {most} stars">
-    for star in 0..most { <span class.earned={star < earned}>"★"</span> }
+    for star in 0..most {
+      if star < earned { <span class="earned">"★"</span> } else { <span>"☆"</span> }
+    }
   </span>
 }
