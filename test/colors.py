@@ -70,12 +70,6 @@ function partsThatShow() {
 
 // Waits for whatever is fading or rolling in.
 const settle = async () => { await Promise.all(document.getAnimations().map(it => it.finished)) };
-
-async function answer(label, pace) {
-  await button(label);
-  if (pace != null) pedal(pace);
-  await choose(label);
-}
 """
 
 # Each is the device's scheme, and whether its colors are forced.
@@ -120,7 +114,7 @@ with site_in_chromium() as (browser, site):
     for reel, (given, (earned, most)) in enumerate(zip(ANSWERS, STARS), 1):
         if reel in [1, 7]:
             expect_nothing_to_vanish(browser, f"Reel {reel}")
-        browser.run("answer", *given)
+        browser.run("choose", *given)
         expected = ["solid"] * earned + ["hollow"] * (most - earned)
         expect_in_any_colors(browser, "stars", expected, f"Reel {reel}'s stars")
         if reel in [2, 9]:

@@ -18,8 +18,9 @@ const button = label => until(
   () => [...document.querySelectorAll("button:enabled")].find(it => it.innerText == label));
 
 // A stage takes no answer until it has settled, so this presses until the button goes.
-async function choose(label) {
+async function choose(label, pace) {
   const found = await button(label);
+  if (pace != null) pedal(pace);
   await until(() => (found.click(), !found.isConnected));
 }
 
@@ -57,9 +58,8 @@ const awaitCredits = async () => { await button("Another show") };
 async function playToLastAnswer(paces) {
   await choose("Start the show");
   for (const pace of paces) {
-    await button("That looks natural");
-    pedal(pace);
-    for (const label of ["That looks natural", "Next"]) await choose(label);
+    await choose("That looks natural", pace);
+    await choose("Next");
   }
   await choose("Start part two");
   await choose("A model");

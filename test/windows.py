@@ -1,0 +1,103 @@
+#!/usr/bin/env python3
+"""From 320×200 up, the film is large enough to play by, and the cards can be read.
+
+The built site is opened in a frame, which can take a new size far sooner than a window can.
+"""
+import sys
+
+sys.dont_write_bytecode = True
+from support.chromium import site_in_chromium
+from support.visitor import FOR_24, HASTE, STEPS
+
+HELPERS = STEPS + HASTE + """
+const all = selector => [...document.querySelectorAll(selector)];
+const boxes = selector => all(selector).filter(it => it.checkVisibility()).map(boxOf);
+const boxOf = part => Object.assign(part.getBoundingClientRect(), { name: part.innerText || part.className });
+
+async function openFrame(address) {
+  const frame = document.body.appendChild(document.createElement("iframe"));
+  frame.style = "position: fixed; inset: 0; border: 0";
+  frame.src = address;
+  await new Promise(done => frame.onload = done);
+}
+
+const inFrame = (name, ...values) => frames[0][name](...values);
+
+function resize(width, height) {
+  Object.assign(frameElement, { width, height });
+  frameElement.getBoundingClientRect();
+}
+
+// The things that someone has to read, watch or press. None is inside another.
+const PARTS = "h1, .progress > *, .tools button, figcaption > *, .screen, .intertitle, "
+  + ".desk :is(h2, p, button, input, .best, .rider), .trouble";
+
+const overlap = (a, b) => Math.min(a.right, b.right) - Math.max(a.left, b.left) > 0.1
+  && Math.min(a.bottom, b.bottom) - Math.max(a.top, b.top) > 0.1;
+
+const isInside = (a, b) => a.left >= b.left && a.right <= b.right && a.top >= b.top && a.bottom <= b.bottom;
+const heightOf = parts => Math.max(...parts.map(it => it.bottom)) - Math.min(...parts.map(it => it.top));
+
+function* misfits(width, height) {
+  const films = boxes(".screen canvas"), parts = boxes(PARTS), [slider] = boxes(".desk input");
+  for (const film of films) {
+    if (film.width < (films.length == 1 ? 200 : 150)) yield `a film is ${film.width} wide`;
+    if (film.height > height) yield `a film is ${film.height} tall`;
+  }
+
+  if (slider && height >= 320 && heightOf([...films, slider]) > height) yield "the slider is too far from the film";
+  if (document.documentElement.scrollWidth > width) yield "the page scrolls sideways";
+  for (const [at, part] of parts.entries()) {
+    if (part.left < 0 || part.right > width) yield `"${part.name}" is off to one side`;
+    for (const other of parts.slice(at + 1)) {
+      if (overlap(part, other)) yield `"${part.name}" is on top of "${other.name}"`;
+    }
+  }
+
+  for (const line of all(".intertitle :not(dl)")) {
+    const words = new Range();
+    words.selectNodeContents(line);
+    if (parseFloat(getComputedStyle(line).fontSize) < 9) yield `"${line.innerText}" is too small`;
+    if (!isInside(boxOf(words), boxes(".intertitle")[0])) yield `"${line.innerText}" spills from its card`;
+  }
+}
+
+function misfitsIn(windows) {
+  for (const rolling of document.getAnimations()) rolling.finish();
+  return windows.flatMap(([width, height]) => {
+    resize(width, height);
+    return [...misfits(width, height)].map(fault => `at ${width}×${height}, ${fault}`);
+  });
+}
+"""
+
+WINDOWS = [(320, 200), (360, 320), (412, 380), (480, 320), (568, 320), (667, 375)]
+
+
+def presses(paces):
+    """From the title to the credits."""
+    yield ("Start the show",)
+    for pace in paces:
+        yield from [("That looks natural", pace), ("Next",)]
+    yield ("Start part two",)
+    yield from [("A model",), ("Next",)] * 6
+
+
+def every_screen_fits(browser, site):
+    browser.open_tab(f"{site}/nowhere", HELPERS)
+    browser.run("openFrame", "/?show=7")
+    for number, press in enumerate(presses(FOR_24), 1):
+        browser.run("inFrame", "choose", *press)
+        for fault in browser.run("inFrame", "misfitsIn", WINDOWS):
+            yield f"After press {number}, {fault}"
+
+
+faults = []
+for check in [
+    every_screen_fits,
+]:
+    with site_in_chromium() as (browser, site):
+        faults += check(browser, site)
+
+if faults:
+    sys.exit("\n".join(faults[:40] + [f"There are {len(faults)} faults in all."]))
