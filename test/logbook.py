@@ -6,7 +6,7 @@ import time
 
 sys.dont_write_bytecode = True
 from support.chromium import site_in_chromium
-from support.visitor import STEPS, expect
+from support.visitor import REFUSAL, STEPS, expect
 
 HELPERS = STEPS + """
 // Saves the entries where storage.records keeps them, once the page has made that place.
@@ -30,10 +30,6 @@ async function guessAt(moment, pace) {
 const planGuess = (moment, pace) => { guessAt(moment, pace) };
 const awaitReport = async () => { await button("Next") };
 const awaitRow = row => until(() => rows()[2].startsWith(row));
-"""
-
-REFUSAL = """
-IDBFactory.prototype.open = () => { throw new DOMException("Refused", "SecurityError") };
 """
 
 

@@ -3,11 +3,12 @@
 
 The built site is opened in a frame, which can take a new size far sooner than a window can.
 """
+import random
 import sys
 
 sys.dont_write_bytecode = True
 from support.chromium import site_in_chromium
-from support.visitor import FOR_24, HASTE, STEPS
+from support.visitor import FOR_6, FOR_24, HASTE, REFUSAL, STEPS
 
 HELPERS = STEPS + HASTE + """
 const all = selector => [...document.querySelectorAll(selector)];
@@ -46,7 +47,7 @@ function* misfits(width, height) {
   }
 
   if (slider && height >= 320 && heightOf([...films, slider]) > height) yield "the slider is too far from the film";
-  if (document.documentElement.scrollWidth > width) yield "the page scrolls sideways";
+  if (document.documentElement.scrollWidth > innerWidth) yield "the page scrolls sideways";
   for (const [at, part] of parts.entries()) {
     if (part.left < 0 || part.right > width) yield `"${part.name}" is off to one side`;
     for (const other of parts.slice(at + 1)) {
@@ -62,16 +63,34 @@ function* misfits(width, height) {
   }
 }
 
-function misfitsIn(windows) {
+function misfitsIn(windows, scrollBar = 0) {
   for (const rolling of document.getAnimations()) rolling.finish();
+  document.documentElement.style.paddingRight = `${scrollBar}px`;
   return windows.flatMap(([width, height]) => {
     resize(width, height);
-    return [...misfits(width, height)].map(fault => `at ${width}×${height}, ${fault}`);
+    return [...misfits(width - scrollBar, height)].map(fault => `at ${width}×${height}, ${fault}`);
   });
+}
+
+// The widths or heights at which the style sheet changes the layout, and those on either side.
+function breaks(side) {
+  const queries = [...document.styleSheets].flatMap(sheet => [...sheet.cssRules]).map(it => it.conditionText);
+  const sizes = [...queries.join().matchAll(new RegExp(`${side}[ :<>=]+([0-9.]+)rem`, "g"))];
+  return sizes.flatMap(([, rems]) => [-1, 0, 1].map(step => rems * 16 + step));
 }
 """
 
 WINDOWS = [(320, 200), (360, 320), (412, 380), (480, 320), (568, 320), (667, 375)]
+
+
+def windows_of_every_shape(browser):
+    widths = {320, 1920, *browser.run("inFrame", "breaks", "width")}
+    heights = {200, 320, 550, 1080, *browser.run("inFrame", "breaks", "height")}
+    corners = [(width, height) for width in widths for height in heights]
+    squares = [(side + step, side) for side in heights for step in [0, 1]]
+    draw = random.Random(1)
+    drawn = [(draw.randint(320, 1100), draw.randint(200, 900)) for _ in range(60)]
+    return sorted({(width, height) for width, height in corners + squares + drawn if width >= 320})
 
 
 def presses(paces):
@@ -83,18 +102,43 @@ def presses(paces):
     yield from [("A model",), ("Next",)] * 6
 
 
-def every_screen_fits(browser, site):
-    browser.open_tab(f"{site}/nowhere", HELPERS)
+def open_show(browser, site, more_helpers=""):
+    browser.open_tab(f"{site}/nowhere", HELPERS + more_helpers)
     browser.run("openFrame", "/?show=7")
+
+
+def every_screen_fits(browser, site):
+    open_show(browser, site)
     for number, press in enumerate(presses(FOR_24), 1):
         browser.run("inFrame", "choose", *press)
         for fault in browser.run("inFrame", "misfitsIn", WINDOWS):
             yield f"After press {number}, {fault}"
 
 
+def each_kind_of_screen_fits_any_window(browser, site, more_helpers="", scroll_bar=0):
+    """Of show 7's screens, these have the longest captions and reports."""
+    open_show(browser, site, more_helpers)
+    windows = windows_of_every_shape(browser)
+    drill = [("Logbook",), ("Drill models",)] + [("A model",), ("Next",)] * 6
+    for number, press in enumerate([None, *presses(FOR_6), *drill]):
+        if press == ("Logbook",):
+            browser.run("inFrame", "openLogbook")
+        elif press:
+            browser.run("inFrame", "choose", *press)
+        if number in [0, 7, 8, 13, 19, 24, 26, 40]:
+            for fault in browser.run("inFrame", "misfitsIn", windows, scroll_bar):
+                yield f"After press {number}, {fault}"
+
+
+def they_fit_under_two_warnings_and_beside_a_scroll_bar(browser, site):
+    return each_kind_of_screen_fits_any_window(browser, site, REFUSAL, scroll_bar=17)
+
+
 faults = []
 for check in [
     every_screen_fits,
+    each_kind_of_screen_fits_any_window,
+    they_fit_under_two_warnings_and_beside_a_scroll_bar,
 ]:
     with site_in_chromium() as (browser, site):
         faults += check(browser, site)

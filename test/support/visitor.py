@@ -75,6 +75,11 @@ const realFrame = requestAnimationFrame.bind(window);
 window.requestAnimationFrame = callback => realFrame(time => callback(time * 50));
 """
 
+# With this, the browser refuses the logbook, and the page soon shows both of its warnings.
+REFUSAL = """
+IDBFactory.prototype.open = () => { throw new DOMException("Refused", "SecurityError") };
+"""
+
 # The first earns 24 stars in show 7, and the second 6 in any show.
 FOR_24 = [-17, -9, -15, 11, 22, 10]
 FOR_6 = [0] * 6
