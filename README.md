@@ -64,9 +64,10 @@ you do, showing the result and saving it, is only tested, unless a line below sa
   model's drops are fat, and real spray is fine.
 - Tested, in Chromium, for the twelve reels of one show: the canvas matches that picture at sample
   points, and the caption has the stated height. In two of them, the tag reads the right way round.
-- Tested, on screenshots of the built site in 19 window sizes, for a speed reel, its true speed and
-  a trick reel: the audience's heads reach no higher than the picture's lowest eighth, and the shade
-  and whatever else lies over the picture dim no part of it by more than half.
+- Tested, on screenshots of the built site in 26 window sizes, and in three with forced colors, for
+  a speed reel, both films after its answer and a trick reel: the audience's heads reach no higher
+  than the picture's lowest eighth, and the shade and whatever else lies over the picture dim no
+  part of it by more than half.
 
 **Reels start too fast and too slow in equal numbers.**
 - Proved, of every show's plan: three speed reels start too fast and three too slow, by 9 to 24
@@ -159,11 +160,16 @@ is, each answer is logged once, and it never sets the best score.
   forced colors: which stars are solid in nine reports, and the chart's line, marks and legend. On
   seven screens, whatever stands out in the page's own colors does so in the others.
 
-**The page fits its window.**
-- Tested, in Chromium, for one show: at each kind of stage, in windows from 320 to 1,920 pixels
-  wide, no control, caption or picture is off to one side or on top of another. The same goes for
-  the logbook, its "Reels" box and that box's line, and the longest drill's header and last card. At
-  390×760 the credits need no scrolling.
+**The page fits any window from 320×200 up.** It may scroll down, but never sideways. A film that's
+alone or with a card is at least 200 pixels wide, each of a pair is at least 150, and none is taller
+than the window. No text on a card is under 9 pixels. From 320 pixels tall, the whole film and the
+slider can be in view together.
+- Tested, on the built site, for one show: all of that at each kind of stage, in hundreds of windows,
+  which include both sides of every size at which the layout changes. No text spills from a card, and
+  no control, caption or picture is off to one side or on top of another. That also holds under both
+  warnings, with room left for a scroll bar.
+- Tested, in 23 windows: nothing is off to one side or on top of another in the logbook, its "Reels"
+  box and that box's line, or the longest drill's header. At 390×760 the credits need no scrolling.
 
 The proofs about the game assume that making a film finishes, and those about the page rely on
 Stet's model of pages. That a reel's speed is between a third of life's and three times it,
@@ -228,7 +234,8 @@ Nobody has listened to the pianist. The tests check only some of its notes, and 
 ## The code
 
 It's all in site/src, but for the scripts that drive the built site. In test/, overlays.py and
-colors.py look at screenshots, and logbook.py and best.py use the browser's real storage.
+colors.py look at screenshots, windows.py measures the layout, and logbook.py and best.py use the
+browser's real storage.
 
 | Where | What |
 |-|-|

@@ -72,6 +72,8 @@ h1 { color: var(--gold); font-size: 1rem; letter-spacing: 0.12em; text-transform
 /* The stage */
 
 .stage {
+  /* The widest that a film may be, if the slider under it is to be in view too. */
+  --over-slider: max(200px, (100svh - 7.5rem) * 4 / 3);
   --folds: repeating-linear-gradient(90deg, #2a0709 0, #611318 22px, #7d1d20 30px, #2a0709 54px);
   container-type: size;
   display: flex;
@@ -154,11 +156,14 @@ figcaption strong { color: var(--cream) }
 
 .intertitle > * { margin: 1.7cqw 10cqw }
 .intertitle h2 { font-size: 11cqw; font-style: italic; line-height: 1.05 }
-.intertitle p { font-size: 3.6cqw; line-height: 1.35 }
+.intertitle p { line-height: 1.35 }
+
+/* The type is sized by the card, but only down to what can be read. */
+.intertitle :is(p, dl) { font-size: max(var(--type, 3.6cqw), 10px) }
 
 .intertitle .billing {
+  --type: 2.5cqw;
   color: var(--gold);
-  font-size: 2.5cqw;
   letter-spacing: 0.12em;
   text-transform: uppercase;
 }
@@ -167,12 +172,12 @@ figcaption strong { color: var(--cream) }
 .credits h2 { color: var(--gold); font-variant-numeric: lining-nums }
 
 .credits dl {
+  --type: 3.3cqw;
   display: grid;
   grid-template-columns: auto auto;
   justify-content: center;
   gap: 0.6cqw 3cqw;
   margin-top: 3cqw;
-  font-size: 3.3cqw;
 }
 
 .credits :is(dt, dd) { margin: 0; font-size: inherit; font-weight: normal }
@@ -361,8 +366,12 @@ dialog.logbook .clear { display: flex; margin: 0.75rem auto 0; color: var(--fade
     padding-block: 0.5rem 1.5rem;
   }
 
-  .stage > *, .stage > :only-child { width: min(94vw, 80svh) }
-  .stage > :not(:only-child) { width: min(94vw, max(17rem, (100svh - 24rem) * 2 / 3)) }
+  .stage > *, .stage > :only-child { width: min(94vw, 80svh, var(--over-slider)) }
+
+  .stage > :not(:only-child) {
+    width: min(94vw, max(17rem, (100svh - 24rem) * 2 / 3), var(--over-slider));
+  }
+
   .stage > article.intertitle { width: min(94vw, 30rem); aspect-ratio: auto; margin: 0 }
   .intertitle { padding-block: 1.4rem }
   .stage::after { height: 2.25rem }
@@ -374,7 +383,8 @@ dialog.logbook .clear { display: flex; margin: 0.75rem auto 0; color: var(--fade
   .verdicts { grid-template-columns: 1fr 1fr }
 }
 
-/* On an upright phone, the closing picture takes only the room that the credits leave. */
+/* On an upright phone, the closing picture takes the room that the credits leave, down to a width of
+   200 pixels. */
 @media (max-width: 42rem) and (height >= 44rem) {
   .stage > article.credits { width: min(94vw, 41svh) }
 
@@ -384,13 +394,18 @@ dialog.logbook .clear { display: flex; margin: 0.75rem auto 0; color: var(--fade
     align-items: center;
     justify-content: center;
     width: 94vw;
-    min-height: 9rem;
+    min-height: calc(151px + 1.75rem);
   }
 
   .credits + figure .screen { width: min(100cqw, (100cqh - 1.75rem) * 4 / 3) }
   main:has(.credits) .desk { grid-template-columns: 5rem 1fr; row-gap: 0.5rem }
   main:has(.credits) .report :is(p, .best) { font-size: 0.9rem; line-height: 1.25 }
   main:has(.credits) .report .row { row-gap: 0.35rem }
+
+  /* The room for warnings comes from the margins. */
+  .house:has(.trouble) .credits { padding-block: 1.1rem }
+  .house:has(.trouble) .credits dl { margin-top: 1cqw }
+  .house:has(.trouble):has(.credits) .desk { padding-block: 0 0.35rem }
 }
 
 /* On a phone, either way up, the header's buttons lose their words and the strip of film shrinks. */
@@ -411,9 +426,9 @@ dialog.logbook .clear { display: flex; margin: 0.75rem auto 0; color: var(--fade
   .seen { line-height: 1.1 }
   figcaption { height: 1.6rem; font-size: 0.85rem }
   .intertitle h2 { font-size: 8.5cqw }
-  .intertitle p { font-size: 4cqw }
-  .intertitle .billing { font-size: 3cqw; letter-spacing: 0.04em }
-  .credits dl { font-size: 3.8cqw }
+  .intertitle p { --type: 4cqw }
+  .intertitle .billing { --type: 3cqw; letter-spacing: 0.04em }
+  .credits dl { --type: 3.8cqw }
   .logbook td small { display: block; margin: 0; font-size: 0.8rem; white-space: nowrap }
   .logbook td { line-height: 1.2; vertical-align: baseline }
   .tallies { grid-template-columns: 1fr 1fr }
@@ -427,21 +442,62 @@ dialog.logbook .clear { display: flex; margin: 0.75rem auto 0; color: var(--fade
   .drills > .models { grid-template: auto / 1fr 1fr; padding-top: 0.5rem }
 }
 
-/* On a phone that's held sideways, the desk goes beside the stage. */
-@media (max-height: 30rem) and (orientation: landscape) {
-  :root { --font-size: 14px }
-  .progress { order: 0; flex: 1 }
-  .rider { display: none }
-  .house > main { grid-template: minmax(14rem, 1fr) / minmax(0, 1fr) 19rem }
-  .desk { grid-template-columns: minmax(0, 1fr); align-content: center; padding-inline: 0.75rem }
-  .stage { gap: min(0.75rem, 2%) }
-  figcaption { height: 1.5rem; font-size: 0.8rem }
-  .stage > .intertitle { aspect-ratio: 1; margin-top: 0 }
-  .intertitle p, .credits dl { font-size: 4.8cqw }
-  .intertitle .billing { font-size: 3.6cqw }
+/* In a short window, the slider comes straight after the film. */
+@media (max-height: 30rem) {
+  .throttle { order: -1 }
 }
 
-/* On the smallest of those, the strip of film has no room beside the title. */
-@media (max-height: 30rem) and (orientation: landscape) and (max-width: 39rem) {
+/* If it's wide as well, the page may scroll, so that films and cards needn't shrink. */
+@media (max-height: 30rem) and (orientation: landscape) {
+  :root { --font-size: 14px }
+  .rider { display: none }
+  .house > main { grid-template-rows: 1fr auto }
+  .desk { grid-template-columns: minmax(0, 1fr); align-content: center; padding-inline: 0.75rem }
+
+  .stage {
+    --in-window: max(200px, (100svh - 6.5rem) * 4 / 3);
+    container-type: inline-size;
+    flex-wrap: wrap;
+    align-content: center;
+    gap: 0.5rem min(0.75rem, 2%);
+    padding: 0.25rem 0.25rem 1.25rem;
+  }
+
+  .stage::after { height: 2rem }
+  .stage > figure { align-self: end; width: clamp(150px, 47cqw, var(--in-window)) }
+  .stage > figure:only-child { width: min(94cqw, var(--over-slider)) }
+  .stage > .intertitle + figure { align-self: center; width: clamp(200px, 47cqw, var(--in-window)) }
+
+  .stage > article.intertitle {
+    flex: 1 0 11rem;
+    width: auto;
+    max-width: clamp(15rem, 100svh - 5rem, 47cqw);
+    min-height: clamp(12rem, 100svh - 5rem, 47cqw);
+    aspect-ratio: auto;
+    margin: 0;
+    padding-block: 1rem;
+  }
+
+  figcaption { height: auto; font-size: 0.8rem }
+  .intertitle p, .credits dl { --type: 4.8cqw }
+  .intertitle .billing { --type: 3.6cqw }
+}
+
+/* On a phone that's held sideways, the desk goes beside the stage. */
+@media (max-height: 30rem) and (orientation: landscape) and (width >= 35rem) {
+  .house > main { grid-template: 1fr / minmax(0, 1fr) var(--desk, 19rem) }
+  main:has(.intertitle + figure) { --desk: clamp(17rem, 100% - 25rem, 19rem) }
+  main:has(figure + figure) { --desk: min(19rem, 100% - 316px) }
+  .stage > figure:only-child { width: min(94cqw, var(--in-window)) }
+  .throttle { order: 0 }
+}
+
+/* The progress goes beside the title if there's room, though its strip of film needs more. */
+@media (max-height: 30rem) and (orientation: landscape) and (width > 39rem) {
+  .progress { order: 0; flex: 1 }
+}
+
+@media (max-height: 30rem) and (orientation: landscape) and (22rem <= width <= 39rem) {
+  .progress { order: 0; width: auto }
   .progress ol { display: none }
 }

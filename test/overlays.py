@@ -14,8 +14,12 @@ WINDOWS = [
     (1280, 800), (390, 760), (667, 375),
     (320, 568), (360, 700), (544, 800), (545, 800), (768, 1024), (961, 1200), (480, 320),
     (568, 320), (740, 360), (844, 390), (1000, 300), (500, 490), (672, 490), (673, 490),
-    (1089, 620), (1920, 1080),
+    (1089, 620), (1920, 1080), (320, 200), (360, 320), (412, 380), (320, 320), (560, 200),
+    (1000, 200), (320, 550),
 ]
+
+# In these, each screen is looked at again in forced colors.
+FORCED_WINDOWS = [(1280, 800), (390, 760), (320, 200)]
 
 # The ground is this share of the picture, and every part has to keep this share of its contrast.
 GROUND = 1 / 8
@@ -29,8 +33,9 @@ const realFrame = requestAnimationFrame.bind(window);
 window.requestAnimationFrame = callback => waiting.push(callback);
 const pause = () => new Promise(done => setTimeout(done, 10));
 
-// Of two screens, the second is the one that may be lower.
-const picture = () => [...document.querySelectorAll(".screen canvas")].at(-1);
+let picture;
+
+function lookAt(screen) { picture = document.querySelectorAll(".screen canvas")[screen] }
 
 async function playASecond() {
   clock += 1000;
@@ -54,11 +59,11 @@ async function paint(color, showsHeads) {
   const sheet = new CSSStyleSheet();
   sheet.replaceSync(showsHeads ? "" : ".stage::after { visibility: hidden !important }");
   document.adoptedStyleSheets = [sheet];
-  const pen = picture().getContext("2d");
+  const pen = picture.getContext("2d");
   pen.resetTransform();
   pen.fillStyle = color;
   pen.fillRect(0, 0, pen.canvas.width, pen.canvas.height);
-  picture().scrollIntoView({ block: "center", behavior: "instant" });
+  picture.scrollIntoView({ block: "center", behavior: "instant" });
   await new Promise(realFrame);
 }
 
@@ -67,7 +72,7 @@ async function pixels(png) {
   const image = await createImageBitmap(new Blob([bytes]));
   const pen = new OffscreenCanvas(image.width, image.height).getContext("2d");
   pen.drawImage(image, 0, 0);
-  const box = picture().getBoundingClientRect();
+  const box = picture.getBoundingClientRect();
   const [left, top] = [Math.ceil(box.left), Math.ceil(box.top)];
   return pen.getImageData(left, top, Math.floor(box.right) - left, Math.floor(box.bottom) - top);
 }
@@ -97,8 +102,16 @@ def photograph(browser, color, shows_heads):
     return browser.screenshot()
 
 
-def faults_of(browser, stage):
-    for width, height in WINDOWS:
+def faults_of(browser, stage, screen=0):
+    browser.run("lookAt", screen)
+    browser.set_colors("light", is_forced=True)
+    yield from faults_in_windows(browser, f"{stage}, in forced colors,", FORCED_WINDOWS)
+    browser.set_colors("light", is_forced=False)
+    yield from faults_in_windows(browser, stage, WINDOWS)
+
+
+def faults_in_windows(browser, stage, windows):
+    for width, height in windows:
         browser.resize(width, height)
         shots = [("white", True), ("white", False), ("black", False)]
         reach, contrast = browser.run("measure", *[photograph(browser, *shot) for shot in shots])
@@ -113,7 +126,8 @@ def faults_in_show(browser, address):
     browser.run("choose", "Start the show")
     yield from faults_of(browser, "A speed reel")
     browser.run("choose", "That looks natural")
-    yield from faults_of(browser, "The true speed")
+    yield from faults_of(browser, "The guess")
+    yield from faults_of(browser, "The true speed", screen=1)
     for label in ["Next", "That looks natural"] * 5 + ["Next", "Start part two"]:
         browser.run("choose", label)
     yield from faults_of(browser, "A trick reel")

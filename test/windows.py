@@ -75,8 +75,8 @@ function misfitsIn(windows, scrollBar = 0) {
 // The widths or heights at which the style sheet changes the layout, and those on either side.
 function breaks(side) {
   const queries = [...document.styleSheets].flatMap(sheet => [...sheet.cssRules]).map(it => it.conditionText);
-  const sizes = [...queries.join().matchAll(new RegExp(`${side}[ :<>=]+([0-9.]+)rem`, "g"))];
-  return sizes.flatMap(([, rems]) => [-1, 0, 1].map(step => rems * 16 + step));
+  const sizes = [...queries.join().matchAll(/[(][^()]*[)]/g)].filter(([it]) => it.includes(side));
+  return sizes.join().match(/[0-9.]+(?=rem)/g).flatMap(rems => [-1, 0, 1].map(step => rems * 16 + step));
 }
 """
 

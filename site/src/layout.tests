@@ -1,7 +1,7 @@
 import test_tabs { BrowserTab, css }
 import ./reader { clear_logbook, open_logbook, store_guess }
 import ./visitor {
-  choose, no_best_yet, open_show, play_first_act, play_for_22, play_speed_reels, replay_for_6,
+  choose, no_best_yet, open_show, play_first_act, play_for_22, play_for_6, play_speed_reels,
 }
 
 with test_tabs
@@ -28,7 +28,7 @@ test "both verdicts are in reach on a small phone that's held upright" {
 const windows = [
   (320, 568), (360, 700), (544, 800), (545, 800), (768, 1024), (961, 1200), (480, 320), (568, 320),
   (667, 375), (740, 360), (844, 390), (1000, 300), (500, 490), (672, 490), (673, 490), (1089, 620),
-  (1920, 1080), (390, 760), (1280, 800),
+  (320, 200), (360, 320), (412, 380), (320, 320), (1920, 1080), (390, 760), (1280, 800),
 ]
 
 // The things on the page that someone has to read, watch or press. None is inside another.
@@ -192,8 +192,11 @@ test "the credits fit a phone without scrolling, even with all that they may hav
   clear_logbook(tab, "Clear it")
   tab.store_file("logbook/torn", "?")
   tab.reload()
-  replay_for_6(tab)
+  play_first_act(tab, [0])
+  tab.reload()
+  tab.set_storage_full(true)
+  play_for_6(tab)
   expect tab.is_visible(no_best_yet)
-  expect tab.count(css(".seen, .trouble")) == 2 and tab.has_text(css(".credits"), "never settled")
+  expect tab.count(css(".seen, .trouble")) == 3 and tab.has_text(css(".credits"), "never settled")
   expect tab.bounding_box(css(".house")).height <= 760.0 and misfits(tab) == []
 }

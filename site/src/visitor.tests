@@ -51,17 +51,14 @@ pub fn play_for_6(tab: BrowserTab) {
   play_second_act(tab, ["A model", "A model", "A model", "A model", "A model", "A model"])
 }
 
-// Plays to the credits without setting the best, by answering the first reel twice.
-pub fn replay_for_6(tab: BrowserTab) {
-  play_first_act(tab, [0])
-  tab.reload()
-  play_for_6(tab)
-}
-
 // What the credits say of the best on a new visit. It adds a show's answers to the logbook.
 pub fn saved_best(tab: BrowserTab) -> Text {
   tab.visit("/?show=500")
-  replay_for_6(tab)
+
+  // With a reel seen before, this show can't set the best itself.
+  play_first_act(tab, [0])
+  tab.reload()
+  play_for_6(tab)
   tab.texts(css(".best")).join(" ")
 }
 
