@@ -1,4 +1,4 @@
-import test_tabs { BrowserTab, css }
+import test_tabs { BrowserTab, css, wait }
 import ./reader { clear_logbook, open_logbook, store_guess }
 import ./visitor {
   choose, no_best_yet, open_show, play_first_act, play_for_22, play_for_6, play_speed_reels,
@@ -199,4 +199,37 @@ test "the credits fit a phone without scrolling, even with all that they may hav
   expect tab.is_visible(no_best_yet)
   expect tab.count(css(".seen, .trouble")) == 3 and tab.has_text(css(".credits"), "never settled")
   expect tab.bounding_box(css(".house")).height <= 760.0 and misfits(tab) == []
+}
+
+fn is_in_view(tab: BrowserTab, selector: Str, height: Int) -> Bool {
+  boxes = tab.bounding_boxes(css(selector))
+  not boxes.is_empty() and boxes.all(box => box.y >= 0.0 and box.y + box.height <= F64(height))
+}
+
+fn scroll_to_foot(tab: BrowserTab) { tab.scroll_by(css(".desk"), 0.0, 2000.0) }
+
+test "on a short phone, each screen opens on what matters, and Enter still moves on" {
+  set_time_limit(180s)
+  (width, height) = each((320, 568), (360, 640), (375, 553))
+  tab = open_show(7)
+  tab.resize(width, height)
+  for reel, pace in [-17, -9, -15, 11, 22, 10, 0, 0, 0, 0, 0, 0] {
+    if reel == 0 or reel == 6 {
+      scroll_to_foot(tab)
+      choose(tab, if reel == 0 { "Start the show" } else { "Start part two" })
+    }
+
+    expect is_in_view(tab, ".screen, figcaption > *", height)
+    if reel < 6 { tab.type("Pace", "{pace}") }
+    scroll_to_foot(tab)
+    choose(tab, if reel < 6 { "That looks natural" } else { "A model" })
+    expect tab.count(css(".screen")) == 2 and is_in_view(tab, ".screen, .report h2, .stars", height)
+    scroll_to_foot(tab)
+    tab.press("enter")
+    wait(750ms)
+  }
+
+  expect tab.texts(css(".credits > :is(:nth-child(2), h2)"))
+    == ["You seem to believe that gravity is", "9.8 m/s²"]
+  expect is_in_view(tab, ".credits > :is(:nth-child(2), h2)", height)
 }
