@@ -1,5 +1,6 @@
 #!/usr/bin/env python3
-"""From 320×200 up, the film is large enough to play by, and the cards can be read.
+"""From 320×200 up, the film is large enough to play by, the cards can be read, and each screen
+opens on what matters.
 
 The built site is opened in a frame, which can take a new size far sooner than a window can.
 """
@@ -39,6 +40,23 @@ const overlap = (a, b) => Math.min(a.right, b.right) - Math.max(a.left, b.left) 
 const isInside = (a, b) => a.left >= b.left && a.right <= b.right && a.top >= b.top && a.bottom <= b.bottom;
 const heightOf = parts => Math.max(...parts.map(it => it.bottom)) - Math.min(...parts.map(it => it.top));
 
+// What a screen has to open on, in a window that's at least 550 pixels tall.
+function essentials() {
+  if (all(".credits").length) return boxes(".credits > :is(:nth-child(2), h2)");
+  if (all(".intertitle").length) return boxes(".intertitle h2");
+  return boxes(all(".stars").length ? ".screen, .report h2, .stars" : ".screen, figcaption > *");
+}
+
+// Presses a button with the page scrolled by this share, and gives what's then out of sight.
+async function hiddenAfter(press, [width, height], share) {
+  resize(width, height);
+  scrollTo(0, share * (document.documentElement.scrollHeight - height));
+  await (press[0] == "Logbook" ? openLogbook() : choose(...press));
+  for (let frame = 0; frame < 2; frame++) await new Promise(realFrame);
+  if (all("dialog[open]").length) return [];
+  return essentials().filter(it => it.top < 0 || it.bottom > height).map(it => it.name);
+}
+
 function* misfits(width, height) {
   const films = boxes(".screen canvas"), parts = boxes(PARTS), [slider] = boxes(".desk input");
   for (const film of films) {
@@ -47,6 +65,7 @@ function* misfits(width, height) {
   }
 
   if (slider && height >= 320 && heightOf([...films, slider]) > height) yield "the slider is too far from the film";
+  if (height >= 550 && heightOf(essentials()) > height) yield "what matters can't be in view at once";
   if (document.documentElement.scrollWidth > innerWidth) yield "the page scrolls sideways";
   for (const [at, part] of parts.entries()) {
     if (part.left < 0 || part.right > width) yield `"${part.name}" is off to one side`;
@@ -81,6 +100,8 @@ function breaks(side) {
 """
 
 WINDOWS = [(320, 200), (360, 320), (412, 380), (480, 320), (568, 320), (667, 375)]
+
+DRILL = [("Logbook",), ("Drill models",)] + [("A model",), ("Next",)] * 6
 
 
 def windows_of_every_shape(browser):
@@ -119,8 +140,7 @@ def each_kind_of_screen_fits_any_window(browser, site, more_helpers="", scroll_b
     """Of show 7's screens, these have the longest captions and reports."""
     open_show(browser, site, more_helpers)
     windows = windows_of_every_shape(browser)
-    drill = [("Logbook",), ("Drill models",)] + [("A model",), ("Next",)] * 6
-    for number, press in enumerate([None, *presses(FOR_6), *drill]):
+    for number, press in enumerate([None, *presses(FOR_6), *DRILL]):
         if press == ("Logbook",):
             browser.run("inFrame", "openLogbook")
         elif press:
@@ -134,11 +154,25 @@ def they_fit_under_two_warnings_and_beside_a_scroll_bar(browser, site):
     return each_kind_of_screen_fits_any_window(browser, site, REFUSAL, scroll_bar=17)
 
 
+def each_screen_opens_on_what_matters(browser, site):
+    """Each press is made in a window of its own, from the page's top, its foot or between."""
+    draw = random.Random(1)
+    for more_helpers in ["", REFUSAL]:
+        open_show(browser, site, more_helpers)
+        windows = [size for size in windows_of_every_shape(browser) if 550 <= size[1] <= 720]
+        again = [("Another show",), *list(presses(FOR_6))[1:]]
+        for press in [*presses(FOR_6), *DRILL, ("Drill again",), *DRILL[2:], *again * 3]:
+            size, share = draw.choice([(320, 550), draw.choice(windows)]), draw.choice([0, 0.5, 1])
+            for name in browser.run("inFrame", "hiddenAfter", press, size, share):
+                yield f"After {press} at {size}, {name!r} is out of sight"
+
+
 faults = []
 for check in [
     every_screen_fits,
     each_kind_of_screen_fits_any_window,
     they_fit_under_two_warnings_and_beside_a_scroll_bar,
+    each_screen_opens_on_what_matters,
 ]:
     with site_in_chromium() as (browser, site):
         faults += check(browser, site)
