@@ -171,6 +171,12 @@ slider can be in view together.
 - Tested, in 23 windows: nothing is off to one side or on top of another in the logbook, its "Reels"
   box and that box's line, or the longest drill's header. At 390×760 the credits need no scrolling.
 
+**From 320×550 up, each screen opens on what matters,** however the page was scrolled. That's a
+waiting reel's film and caption, an answer's two films and its heading and stars, and the credits'
+gravity and the line before it. The button that Enter presses may be out of sight below.
+- Tested, in Chromium: for one show on three short phones, and on the built site for shows and drills
+  in drawn windows, with and without warnings.
+
 The proofs about the game assume that making a film finishes, and those about the page rely on
 Stet's model of pages. That a reel's speed is between a third of life's and three times it,
 which the proof about the iris needs, is checked whenever a film is made, and tested for every pace.

@@ -224,6 +224,9 @@ button.primary:enabled:hover { background: #f2cd83 }
 
 .report { display: grid; gap: 0.35rem; outline: none }
 .report h2 { font-size: 1.5rem; font-style: italic }
+
+/* This leaves room for a warning that comes just after the screen has opened. */
+#headline, #gravity { scroll-margin-bottom: 2rem }
 .report p + p, .best { color: var(--faded) }
 .report p.seen { color: var(--gold); font-style: italic }
 
@@ -368,8 +371,10 @@ dialog.logbook .clear { display: flex; margin: 0.75rem auto 0; color: var(--fade
 
   .stage > *, .stage > :only-child { width: min(94vw, 80svh, var(--over-slider)) }
 
+  /* Two films leave room for the heading of their report. */
   .stage > :not(:only-child) {
-    width: min(94vw, max(17rem, (100svh - 24rem) * 2 / 3), var(--over-slider));
+    --over-heading: max(200px, (100svh - 13rem) * 2 / 3);
+    width: min(94vw, max(17rem, (100svh - 24rem) * 2 / 3), var(--over-heading));
   }
 
   .stage > article.intertitle { width: min(94vw, 30rem); aspect-ratio: auto; margin: 0 }

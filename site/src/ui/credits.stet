@@ -17,7 +17,7 @@ pub view CreditsCard() {
   <article class="intertitle credits">
     <p class="billing">"The end"</p>
     <p>"You seem to believe that gravity is"</p>
-    <h2>{words.acceleration(@believed)}</h2>
+    <h2 id="gravity">{words.acceleration(@believed)}</h2>
     <p>{words.home_world(game.show.guesses)}</p>
     <dl>
       <dt>"Gravity, as itself"</dt>

@@ -51,7 +51,7 @@ view Onward(children: view()) {
 view Pedals(children: view()) {
   <div class="pedals">
     <p>children()</p>
-    <div class="throttle">
+    <div id="throttle" class="throttle">
       <button on.click={game.nudge(-1)}><Icon name={icons.turtle}/>"Slower"</button>
       <input
         type="range"
@@ -76,7 +76,7 @@ view Pedals(children: view()) {
 
 view GuessReport(guess: Guess) {
   <div class="report" role="status">
-    <h2>
+    <h2 id="headline">
       {words.guess_headline(guess)}
       <Stars earned={guess.stars()} most={marks.stars_per_guess}/>
     </h2>
@@ -100,7 +100,7 @@ view Question() {
 
 view CallReport(call: Call) {
   <div class="report" role="status">
-    <h2>
+    <h2 id="headline">
       {words.call_headline(call)}
       <Stars earned={call.stars()} most={marks.stars_per_call}/>
     </h2>

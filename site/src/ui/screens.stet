@@ -1,6 +1,7 @@
 // The stage, and whatever is projected on it.
 import browser
 import ../cinema
+import ../rules/show
 import ./credits { CreditsCard }
 import ./feed { Feed, tint }
 import ./game
@@ -9,6 +10,15 @@ import ./words
 
 pub view Stage() {
   live size = words.stated_size(game.blocking.yardstick)
+
+  // The browser scrolls to the button that takes the focus, which may leave the films out of sight.
+  // So each screen starts from the top, and goes down only as far as it has to.
+  task open_on_what_matters {
+    restart on game.show.stage
+
+    Window.scroll("html", 0, 0)
+    for id in parts_to_show(game.show.stage) { Window.scroll_into_view(id) }
+  }
 
   <section class="stage" aria-label="Stage">
     match game.show.stage {
@@ -45,6 +55,17 @@ pub view Stage() {
   </section>
 }
 
+// If the window is too short for them all, the last one wins.
+fn parts_to_show(stage: show.Stage) -> List<Text> {
+  match stage {
+    :pedaling(_) => ["throttle", "screen-first"]
+    :judging(_) => ["screen-first"]
+    :comparing(_) | :unmasking(_) => ["headline", "screen-first"]
+    :credits => ["gravity"]
+    :title | :intermission | :drill_end => []
+  }
+}
+
 view TitleCard() {
   <article class="intertitle">
     <p class="billing">"The Bicycle Picture House presents"</p>
@@ -78,7 +99,7 @@ view DrillCard() {
 }
 
 view Screen(feed: Feed, title: Str, children: view()) {
-  <figure>
+  <figure id="screen-{feed.name}">
     <div class="screen">
       <canvas role="img" aria-label={title} on.mount={await project(element, feed)}></canvas>
     </div>
