@@ -17,7 +17,8 @@ An address such as `/?show=7` opens the same reels for everyone. A reload starts
 gives your gravity and typical miss for falls and for swings, charts your latest 60 speed reels, and
 counts your right calls. A reel that you've answered before still earns stars, but isn't logged, and
 its show can't set the best score. If the logbook can't be read or saved, the page says so and plays
-on. What can't be read is kept until you clear the logbook.
+on. What can't be read is kept until you clear the logbook. That goes for a damaged best too, and
+new bests still count.
 
 **A drill** is fresh reels of one kind: falls, swings or models. The logbook offers one at the
 title, the credits and a drill's end. Its reels are logged, but it never sets the best score. A
@@ -127,10 +128,10 @@ reloaded, replayed or done in another tab.
 the page warns you. Clearing lasts in the same way, and a best from an earlier version is kept.
 - Tested, on the built site: with the browser killed 3 seconds after a new best or a clearing, and
   with two tabs that finish at the same instant. Each new best has a record of its own.
-- Tested, over drawn runs of shows, clearings, saves by an earlier version and crashes that undo what
-  localStorage was given: the best is the highest score since the last clearing.
-- Tested: each kind of thing that's saved, damaged in seven ways, brings the warning and is kept until
-  the logbook is cleared.
+- Tested, over drawn runs of shows, clearings, saves by an earlier version and crashes that undo
+  writes to localStorage: the best is the highest score since the last clearing.
+- Tested: each kind of thing that's saved, damaged in seven ways, brings the warning and is kept
+  until the logbook is cleared.
 
 **The logbook tells nothing about a reel that hasn't been answered.**
 - Checked by the compiler: it can read nothing of the game for itself but the pace, and only the step
@@ -164,18 +165,18 @@ is, each answer is logged once, and it never sets the best score.
 alone or with a card is at least 200 pixels wide, each of a pair is at least 150, and none is taller
 than the window. No text on a card is under 9 pixels. From 320 pixels tall, the whole film and the
 slider can be in view together.
-- Tested, on the built site, for one show: all of that at each kind of stage, in hundreds of windows,
-  which include both sides of every size at which the layout changes. No text spills from a card, and
-  no control, caption or picture is off to one side or on top of another. That also holds under both
-  warnings, with room left for a scroll bar.
+- Tested, on the built site, for one show: all of that at each kind of stage, in hundreds of
+  windows, which include both sides of every size at which the layout changes. No text spills from a
+  card, and no control, caption or picture is off to one side or on top of another. That also holds
+  under both warnings, with room left for a scroll bar.
 - Tested, in 23 windows: nothing is off to one side or on top of another in the logbook, its "Reels"
   box and that box's line, or the longest drill's header. At 390×760 the credits need no scrolling.
 
 **From 320×550 up, each screen opens on what matters,** however the page was scrolled. That's a
 waiting reel's film and caption, an answer's two films and its heading and stars, and the credits'
 gravity and the line before it. The button that Enter presses may be out of sight below.
-- Tested, in Chromium: for one show on three short phones, and on the built site for shows and drills
-  in drawn windows, with and without warnings.
+- Tested, in Chromium: for one show on three short phones, and on the built site for shows and
+  drills in drawn windows, with and without warnings.
 
 The proofs about the game assume that making a film finishes, and those about the page rely on
 Stet's model of pages. That a reel's speed is between a third of life's and three times it,
@@ -222,8 +223,7 @@ Nobody has listened to the pianist. The tests check only some of its notes, and 
   first. The other's report then gains its "Seen before".
 - An answer that can't be read is left out of the figures, while the rest still count and new ones
   are logged. Its reel counts as fresh, so a replay of that may be logged, and may set the best.
-- A best that can't be read, or that no show could earn, is treated likewise. The page says "Some of
-  the logbook couldn't be read." until you clear the logbook, and new bests still count.
+- A saved best is damaged if it isn't a whole number from 0 to 30.
 - An answer or a best that couldn't be saved stays in its tab's logbook, and is tried again with the
   next answer.
 - Earlier versions kept the best as `most-stars` in localStorage. It's copied from there, and left

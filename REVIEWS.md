@@ -1,5 +1,8 @@
 # Reviews
 
+The four bugs below have since been fixed, as has the scrolling on a short phone. README.md has the
+questions that the owner has settled.
+
 ## 2027-01-09, of f8ce589
 
 ### Bugs, worst first

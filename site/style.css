@@ -72,9 +72,9 @@ h1 { color: var(--gold); font-size: 1rem; letter-spacing: 0.12em; text-transform
 /* The stage */
 
 .stage {
+  --folds: repeating-linear-gradient(90deg, #2a0709 0, #611318 22px, #7d1d20 30px, #2a0709 54px);
   /* The widest that a film may be, if the slider under it is to be in view too. */
   --over-slider: max(200px, (100svh - 7.5rem) * 4 / 3);
-  --folds: repeating-linear-gradient(90deg, #2a0709 0, #611318 22px, #7d1d20 30px, #2a0709 54px);
   container-type: size;
   display: flex;
   align-items: center;
@@ -388,8 +388,8 @@ dialog.logbook .clear { display: flex; margin: 0.75rem auto 0; color: var(--fade
   .verdicts { grid-template-columns: 1fr 1fr }
 }
 
-/* On an upright phone, the closing picture takes the room that the credits leave, down to a width of
-   200 pixels. */
+/* On an upright phone, the closing picture takes the room that the credits leave, down to a width
+   of 200 pixels. */
 @media (max-width: 42rem) and (height >= 44rem) {
   .stage > article.credits { width: min(94vw, 41svh) }
 

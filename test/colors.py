@@ -7,7 +7,9 @@ from support.chromium import site_in_chromium
 from support.visitor import HASTE, STEPS, expect
 
 HELPERS = STEPS + HASTE + """
-const boxes = selector => [...document.querySelectorAll(selector)].map(it => it.getBoundingClientRect());
+const boxes = selector =>
+  [...document.querySelectorAll(selector)].map(it => it.getBoundingClientRect());
+
 let shot;
 
 async function look(png) {
@@ -30,7 +32,8 @@ function isInked(box, across, down, contrast = 0.4) {
 }
 
 // However faint it is, a star that's filled in counts as solid.
-const stars = () => boxes(".stars > *").map(box => isInked(box, 0.5, 0.45, 0.1) ? "solid" : "hollow");
+const stars = () =>
+  boxes(".stars > *").map(box => isInked(box, 0.5, 0.45, 0.1) ? "solid" : "hollow");
 
 function shapeIn(box) {
   if (!isInked(box, 0.5, 0.5)) return "nothing";
@@ -42,7 +45,8 @@ function readChart() {
   const [plot] = boxes(".chart ol");
   const middle = plot.y + plot.height / 2;
   const paper = lightAt(plot.x + 1, plot.y + 1);
-  const hasLineAt = x => [-1, -0.5, 0, 0.5].some(dy => Math.abs(lightAt(x, middle + dy) - paper) > 0.4);
+  const hasLineAt = x =>
+    [-1, -0.5, 0, 0.5].some(dy => Math.abs(lightAt(x, middle + dy) - paper) > 0.4);
   const side = box => Math.sign(Math.round(middle - box.y - box.height / 2));
   return {
     line: boxes(".chart li").every(column => hasLineAt(column.x + 2)),
@@ -76,7 +80,8 @@ const settle = async () => { await Promise.all(document.getAnimations().map(it =
 COLORS = [("dark", False), ("light", False), ("dark", True), ("light", True)]
 
 # These are 143, 57, 44, 82, 113 and 80 rpm, and then show 7's first three trick reels.
-ANSWERS = [("That looks natural", pace) for pace in [30, -2, -11, 11, 22, 10]] + [("A model", None)] * 3
+ANSWERS = [("That looks natural", pace) for pace in [30, -2, -11, 11, 22, 10]]
+ANSWERS += [("A model", None)] * 3
 STARS = [(0, 3), (1, 3), (2, 3), (3, 3), (3, 3), (3, 3), (0, 2), (0, 2), (2, 2)]
 
 CHART = {

@@ -14,7 +14,7 @@ from support.visitor import FOR_6, FOR_24, HASTE, REFUSAL, STEPS
 HELPERS = STEPS + HASTE + """
 const all = selector => [...document.querySelectorAll(selector)];
 const boxes = selector => all(selector).filter(it => it.checkVisibility()).map(boxOf);
-const boxOf = part => Object.assign(part.getBoundingClientRect(), { name: part.innerText || part.className });
+const boxOf = it => Object.assign(it.getBoundingClientRect(), { name: it.innerText || it.className });
 
 async function openFrame(address) {
   const frame = document.body.appendChild(document.createElement("iframe"));
@@ -37,8 +37,11 @@ const PARTS = "h1, .progress > *, .tools button, figcaption > *, .screen, .inter
 const overlap = (a, b) => Math.min(a.right, b.right) - Math.max(a.left, b.left) > 0.1
   && Math.min(a.bottom, b.bottom) - Math.max(a.top, b.top) > 0.1;
 
-const isInside = (a, b) => a.left >= b.left && a.right <= b.right && a.top >= b.top && a.bottom <= b.bottom;
-const heightOf = parts => Math.max(...parts.map(it => it.bottom)) - Math.min(...parts.map(it => it.top));
+const isInside = (a, b) => a.left >= b.left && a.right <= b.right
+  && a.top >= b.top && a.bottom <= b.bottom;
+
+const heightOf = parts =>
+  Math.max(...parts.map(it => it.bottom)) - Math.min(...parts.map(it => it.top));
 
 // What a screen has to open on, in a window that's at least 550 pixels tall.
 function essentials() {
@@ -64,8 +67,11 @@ function* misfits(width, height) {
     if (film.height > height) yield `a film is ${film.height} tall`;
   }
 
-  if (slider && height >= 320 && heightOf([...films, slider]) > height) yield "the slider is too far from the film";
-  if (height >= 550 && heightOf(essentials()) > height) yield "what matters can't be in view at once";
+  if (slider && height >= 320 && heightOf([...films, slider]) > height) {
+    yield "the film and the slider can't be in view together";
+  }
+
+  if (height >= 550 && heightOf(essentials()) > height) yield "what matters doesn't fit at once";
   if (document.documentElement.scrollWidth > innerWidth) yield "the page scrolls sideways";
   for (const [at, part] of parts.entries()) {
     if (part.left < 0 || part.right > width) yield `"${part.name}" is off to one side`;
@@ -78,7 +84,7 @@ function* misfits(width, height) {
     const words = new Range();
     words.selectNodeContents(line);
     if (parseFloat(getComputedStyle(line).fontSize) < 9) yield `"${line.innerText}" is too small`;
-    if (!isInside(boxOf(words), boxes(".intertitle")[0])) yield `"${line.innerText}" spills from its card`;
+    if (!isInside(boxOf(words), boxes(".intertitle")[0])) yield `"${line.innerText}" spills out`;
   }
 }
 
@@ -93,9 +99,10 @@ function misfitsIn(windows, scrollBar = 0) {
 
 // The widths or heights at which the style sheet changes the layout, and those on either side.
 function breaks(side) {
-  const queries = [...document.styleSheets].flatMap(sheet => [...sheet.cssRules]).map(it => it.conditionText);
-  const sizes = [...queries.join().matchAll(/[(][^()]*[)]/g)].filter(([it]) => it.includes(side));
-  return sizes.join().match(/[0-9.]+(?=rem)/g).flatMap(rems => [-1, 0, 1].map(step => rems * 16 + step));
+  const rules = [...document.styleSheets].flatMap(sheet => [...sheet.cssRules]);
+  const conditions = rules.map(rule => rule.conditionText).join().match(/[(][^()]*[)]/g);
+  const rems = conditions.filter(it => it.includes(side)).join().match(/[0-9.]+(?=rem)/g);
+  return rems.flatMap(size => [-1, 0, 1].map(step => size * 16 + step));
 }
 """
 
