@@ -190,6 +190,7 @@ Nobody has listened to the pianist. The tests check only some of its notes, and 
   equally often. The "Reels" box says what to type instead.
 - Stars are measured in notches, and not in the percentages that the page shows.
 - While the logbook can't be read at all, a replay may set the best, and clearing may not last.
+  Where the browser refuses the logbook, a best lasts only for that visit.
 - A very slow guess's film may start over before its prop lands, since it starts with the true one.
 - The message from "Challenge a friend" may cover a button until it goes or is dismissed.
 
@@ -232,9 +233,9 @@ Nobody has listened to the pianist. The tests check only some of its notes, and 
   can't set the best.
 - In a drill of falls or swings, the places that are left once each setting has had one are drawn
   evenly. A drill leaves the address alone, so a reload goes to the title of the show that it names.
-- The "Reels" box takes a whole number in plain digits, and ignores spaces around it. Its line about
-  what to type shows as soon as it holds anything else, unless it's disabled. A drill button that
-  starts nothing puts the focus back in the box.
+- The "Reels" box reads a whole number, so `8`, `08` and `+8` are all 8, and it ignores spaces around
+  it. Its line about what to type shows as soon as it holds no length that can be played, unless
+  it's disabled. A drill button that starts nothing puts the focus back in the box.
 - The chart reaches 12 notches each way, and grows by twelves to take in its worst miss.
 
 ## The code
