@@ -6,7 +6,7 @@ import time
 
 sys.dont_write_bytecode = True
 from support.chromium import site_in_chromium
-from support.visitor import REFUSAL, STEPS, expect
+from support.visitor import FOR_6, FOR_24, HASTE, REFUSAL, STEPS, expect
 
 HELPERS = STEPS + """
 // Saves the entries where storage.records keeps them, once the page has made that place.
@@ -104,10 +104,27 @@ def a_browser_that_refuses_storage_still_plays(browser, site):
     expect(browser.run("texts", ".trouble"), expected, "The warnings")
 
 
+def a_refused_logbook_and_its_best_last_only_for_the_visit(browser, site):
+    warnings = ["The logbook couldn't be read.", "This browser couldn't save the logbook."]
+    browser.open_tab(f"{site}/?show=7", HELPERS + HASTE + REFUSAL)
+    browser.run("play", FOR_24)
+    expect(browser.run("texts", ".trouble, .best"), [*warnings, "Your best is 24."], "The credits")
+    browser.run("openLogbook")
+    expect(browser.run("rows")[2], "All 6 9.8 m/s² 0%", "The logbook")
+
+    browser.visit(f"{site}/?show=7")
+    browser.run("openLogbook")
+    expect(browser.run("rows")[2], "All None yet", "The next visit's logbook")
+    browser.run("choose", "Close")
+    browser.run("play", FOR_6)
+    expect(browser.run("texts", ".best"), ["Your best is 6."], "The next visit's credits")
+
+
 for check in [
     a_long_logbook_opens_within_a_second,
     tabs_that_answer_at_once_log_each_reel_once,
     a_browser_that_refuses_storage_still_plays,
+    a_refused_logbook_and_its_best_last_only_for_the_visit,
 ]:
     with site_in_chromium() as (browser, site):
         check(browser, site)

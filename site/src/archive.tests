@@ -1,10 +1,10 @@
 // What's saved as a show is played, and what a replay is told.
-import test_tabs { css, wait }
+import test_tabs { BrowserTab, css, wait }
 import ./rules/playbill { Program }
-import ./reader { clear_logbook }
+import ./reader { clear_logbook, read_logbook }
 import ./visitor {
   answer_rightly, choose, is_seen_before, no_best_yet, open_show, play_first_act, play_for_22,
-  play_for_6, saved_best,
+  play_for_6, play_second_act, play_speed_reels, saved_best, six_models, true_paces_of_7,
 }
 
 with test_tabs
@@ -45,6 +45,35 @@ test "a perfect show sets a best of 30" {
   choose(tab, "Start the show")
   _ = answer_rightly(tab, Program(7, none))
   expect saved_best(tab) == "Your best is 30." and tab.count(css(".trouble")) == 0
+}
+
+// Plays show 7 for 24 stars, and clears the logbook at this speed reel's report.
+fn play_and_clear_at(tab: BrowserTab, reel_number: Int) {
+  play_first_act(tab, true_paces_of_7[..reel_number - 1])
+  tab.type("Pace", "{true_paces_of_7[reel_number - 1]}")
+  choose(tab, "That looks natural")
+  clear_logbook(tab, "Clear it")
+  choose(tab, "Next")
+  play_speed_reels(tab, true_paces_of_7[reel_number..])
+  play_second_act(tab, six_models)
+}
+
+test "a show goes on through a clearing, logs the rest of its reels, and sets the best" {
+  set_time_limit(120s)
+  tab = open_show(7)
+  play_and_clear_at(tab, 3)
+  expect tab.is_visible("24 stars out of 30") and tab.is_visible("Your best is 24.")
+  expect read_logbook(tab)[2] == "All 3 9.8 m/s² 0%"
+}
+
+test "a clearing doesn't let a show that has had a reel seen before set the best" {
+  set_time_limit(120s)
+  tab = open_show(7)
+  play_first_act(tab, [0])
+  tab.reload()
+  play_and_clear_at(tab, 1)
+  expect tab.is_visible(no_best_yet) and tab.is_visible(no_best)
+  expect read_logbook(tab)[2] == "All 5 9.8 m/s² 0%"
 }
 
 test "a best from an earlier version is kept until it's cleared" {

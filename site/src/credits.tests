@@ -1,7 +1,7 @@
 import test_tabs { BrowserTab, css, wait }
 import ./rules/playbill { Playbill }
 import ./visitor {
-  choose, open_show, play_first_act, play_second_act, play_speed_reels, saved_best,
+  choose, open_show, play_first_act, play_for_24, play_second_act, play_speed_reels, saved_best,
 }
 
 with test_tabs
@@ -66,4 +66,34 @@ test "someone who never pedals earns nothing for it, and keeps an earlier best" 
   expect tab.texts(css(".credits dd")) == ["9.8 m/s²", "2.8 to 26.2 m/s²", "0 of 3"]
   expect tab.is_visible("6 stars out of 30") and tab.is_visible("Your best is 21.")
   expect saved_best(tab) == "Your best is 21."
+}
+
+// Plays show 7 at one pace, and calls every trick reel wrongly.
+fn play_badly(tab: BrowserTab, pace: Int) {
+  play_first_act(tab, List.filled(6, pace))
+  play_second_act(tab, ["A model", "A model", "Full size", "Full size", "Full size", "A model"])
+}
+
+test "someone who always pedals flat out is nearest to Jupiter, and earns a single star" {
+  set_time_limit(120s)
+  tab = open_show(7)
+  play_badly(tab, 30)
+  expect tab.texts(css(".credits h2")) == ["54.4 m/s²"]
+  expect tab.is_visible("That's nearest to Jupiter, but you never settled.")
+  expect tab.texts(css(".credits dd")) == ["9.8 m/s²", "15.6 to 148.2 m/s²", "3 of 3"]
+  expect tab.is_visible("1 star out of 30") and tab.is_visible("Your best is 1.")
+}
+
+test "someone who always dawdles is nearest to the Moon, and has a best of 0 that a replay leaves" {
+  set_time_limit(120s)
+  tab = open_show(7)
+  play_badly(tab, -30)
+  expect tab.texts(css(".credits h2")) == ["1.7 m/s²"]
+  expect tab.is_visible("That's nearest to the Moon, but you never settled.")
+  expect tab.texts(css(".credits dd")) == ["9.8 m/s²", "0.5 to 4.6 m/s²", "3 of 3"]
+  expect tab.is_visible("0 stars out of 30") and tab.is_visible("Your best is 0.")
+
+  tab.reload()
+  play_for_24(tab)
+  expect tab.is_visible("24 stars out of 30") and tab.is_visible("Your best is 0.")
 }

@@ -256,3 +256,15 @@ test "a reload in mid-drill keeps the answers, and puts 6 back in the box" {
     expect tab.texts(css(".cadence")) == ["60 rpm"]
   }
 }
+
+test "+8 reads as 8, and a reload leaves the drill for the show that the address names" {
+  set_time_limit(120s)
+  tab = open_show(7)
+  start_drill_of(tab, "+8", "Drill falls")
+  expect tab.is_visible("Reel 1 of 8")
+  tab.reload()
+  choose(tab, "Start the show")
+  choose(tab, "That looks natural")
+  expect tab.is_visible("Reel 1 of 12") and not is_seen_before(tab)
+  expect tab.texts(css("figcaption span")) == ["60 rpm", "37 rpm"]
+}

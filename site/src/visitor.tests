@@ -45,6 +45,15 @@ pub fn play_for_22(tab: BrowserTab) {
   play_second_act(tab, ["Full size", "A model", "Full size", "A model", "A model", "Full size"])
 }
 
+pub const true_paces_of_7 = [-17, -9, -15, 11, 22, 10]
+pub const six_models: [Str; 6] = ["A model", "A model", "A model", "A model", "A model", "A model"]
+
+// This earns 24 stars in show 7.
+pub fn play_for_24(tab: BrowserTab) {
+  play_first_act(tab, true_paces_of_7)
+  play_second_act(tab, six_models)
+}
+
 // Three of the trick reels are models, so this earns 6 stars in any show.
 pub fn play_for_6(tab: BrowserTab) {
   play_first_act(tab, [0, 0, 0, 0, 0, 0])
