@@ -6,7 +6,7 @@ import time
 
 sys.dont_write_bytecode = True
 from support.chromium import site_in_chromium
-from support.visitor import FOR_6, FOR_24, HASTE, STEPS, expect
+from support.visitor import FOR_6, FOR_24, HASTE, STEPS, expect, play
 
 DAMAGED = "Some of the logbook couldn't be read."
 
@@ -18,14 +18,6 @@ function writeLocal(contents) {
   Object.assign(localStorage, contents);
 }
 
-async function endAt(moment) {
-  await pause(moment - Date.now() - 30);
-  while (Date.now() < moment);
-  await choose("Next");
-}
-
-const planEnding = moment => { endAt(moment) };
-
 // Earlier versions kept the best here, and one may still be open in another tab.
 function saveOldBest(text) {
   const other = document.body.appendChild(document.createElement("iframe"));
@@ -35,10 +27,7 @@ function saveOldBest(text) {
 // Saves are made in order, so this one ends after those that the page has asked for.
 async function awaitSaves() {
   await pause(100);
-  const opening = indexedDB.open("stet-files/");
-  await new Promise(done => opening.onsuccess = done);
-  await new Promise(done => opening.result.transaction("files", "readwrite").oncomplete = done);
-  opening.result.close();
+  await changeRecords(() => {});
 }
 """
 
@@ -72,22 +61,22 @@ def expect_credits(browser, best, reels):
 
 def a_new_best_outlasts_a_crash(browser, site):
     open_show(browser, site, 7)
-    browser.run("play", FOR_24)
+    play(browser, FOR_24)
     crash(browser)
     open_show(browser, site, 137)
-    browser.run("play", FOR_6)
+    play(browser, FOR_6)
     expect_credits(browser, best=24, reels=12)
 
 
 def clearing_outlasts_a_crash(browser, site):
     open_show(browser, site, 7)
-    browser.run("play", FOR_24)
+    play(browser, FOR_24)
     restart(browser)
     open_show(browser, site, 7)
     clear(browser)
     crash(browser)
     open_show(browser, site, 137)
-    browser.run("play", FOR_6)
+    play(browser, FOR_6)
     expect_credits(browser, best=6, reels=6)
 
 
@@ -101,7 +90,7 @@ def clearing_a_damaged_best_outlasts_a_crash(browser, site):
     browser.run("clear")
     crash(browser)
     open_show(browser, site, 7)
-    browser.run("play", FOR_6)
+    play(browser, FOR_6)
     expect_credits(browser, best=6, reels=6)
 
 
@@ -109,15 +98,15 @@ def tabs_that_finish_at_once_keep_the_higher_score(browser, site):
     tabs = []
     for number, paces in [(7, FOR_24), (137, FOR_6)]:
         tabs.append(open_show(browser, site, number))
-        browser.run("playToLastAnswer", paces)
+        play(browser, paces, up_to="report 12")
 
     moment = round(time.time() * 1000) + 1000
     for browser.session in tabs:
-        browser.run("planEnding", moment)
-    browser.run("awaitCredits")
+        browser.run("chooseAt", moment, "Next")
+    browser.run("awaitButton", "Another show")
     crash(browser)
     open_show(browser, site, 1)
-    browser.run("play", FOR_6)
+    play(browser, FOR_6)
     expect_credits(browser, best=24, reels=18)
 
 
@@ -146,7 +135,7 @@ def the_best_is_the_highest_since_clearing_whatever_happens(browser, site):
         browser.visit(f"{site}/nowhere")
         browser.run("writeLocal", draw.choice(moments[:-1]))
         browser.visit(f"{site}/?show={number}")
-        browser.run("play", [draw.randint(-20, 20) for _ in range(6)])
+        play(browser, [draw.randint(-20, 20) for _ in range(6)])
         browser.run("awaitSaves")
         scores.append(int(browser.run("texts", ".report h2")[0].split()[0]))
         history.append(("crash and play", scores[-1:]))

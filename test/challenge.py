@@ -5,7 +5,7 @@ import time
 
 sys.dont_write_bytecode = True
 from support.chromium import site_in_chromium
-from support.visitor import FOR_24, HASTE, STEPS, expect
+from support.visitor import FOR_24, HASTE, STEPS, expect, play
 
 HELPERS = STEPS + HASTE + """
 navigator.clipboard.writeText = async () => { throw new DOMException("Refused", "NotAllowedError") };
@@ -21,7 +21,7 @@ async function challenge() {
 
 with site_in_chromium() as (browser, site):
     browser.open_tab(f"{site}/?show=7", HELPERS)
-    browser.run("play", FOR_24)
+    play(browser, FOR_24)
     expected = f"This browser wouldn't copy it. The link is {site}/?show=7"
     expect(browser.run("challenge"), expected, "The message")
     time.sleep(30)

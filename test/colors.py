@@ -4,21 +4,14 @@ import sys
 
 sys.dont_write_bytecode = True
 from support.chromium import site_in_chromium
-from support.visitor import HASTE, STEPS, expect
+from support.visitor import HASTE, STEPS, expect, screens_of_show
 
 HELPERS = STEPS + HASTE + """
-const boxes = selector =>
-  [...document.querySelectorAll(selector)].map(it => it.getBoundingClientRect());
+const boxes = selector => all(selector).map(it => it.getBoundingClientRect());
 
 let shot;
 
-async function look(png) {
-  const bytes = Uint8Array.from(atob(png), letter => letter.charCodeAt(0));
-  const image = await createImageBitmap(new Blob([bytes]));
-  const pen = new OffscreenCanvas(image.width, image.height).getContext("2d");
-  pen.drawImage(image, 0, 0);
-  shot = pen.getImageData(0, 0, image.width, image.height);
-}
+async function look(png) { shot = await decode(png) }
 
 function lightAt(x, y) {
   const at = 4 * (Math.floor(y * devicePixelRatio) * shot.width + Math.floor(x * devicePixelRatio));
@@ -79,10 +72,15 @@ const settle = async () => { await Promise.all(document.getAnimations().map(it =
 # Each is the device's scheme, and whether its colors are forced.
 COLORS = [("dark", False), ("light", False), ("dark", True), ("light", True)]
 
-# These are 143, 57, 44, 82, 113 and 80 rpm, and then show 7's first three trick reels.
-ANSWERS = [("That looks natural", pace) for pace in [30, -2, -11, 11, 22, 10]]
-ANSWERS += [("A model", None)] * 3
-STARS = [(0, 3), (1, 3), (2, 3), (3, 3), (3, 3), (3, 3), (0, 2), (0, 2), (2, 2)]
+# These are 143, 57, 44, 82, 113 and 80 rpm.
+PACES = [30, -2, -11, 11, 22, 10]
+
+# The stars that those earn in show 7, and then its first three trick reels', out of the most.
+STARS = {
+    "report 1": (0, 3), "report 2": (1, 3), "report 3": (2, 3),
+    "report 4": (3, 3), "report 5": (3, 3), "report 6": (3, 3),
+    "report 7": (0, 2), "report 8": (0, 2), "report 9": (2, 2),
+}
 
 CHART = {
     "line": True,
@@ -115,22 +113,14 @@ with site_in_chromium() as (browser, site):
     browser.open_tab(f"{site}/?show=7", HELPERS)
     browser.resize(390, 820, density=2)
     expect_nothing_to_vanish(browser, "The title")
-    browser.run("choose", "Start the show")
-    for reel, (given, (earned, most)) in enumerate(zip(ANSWERS, STARS), 1):
-        if reel in [1, 7]:
-            expect_nothing_to_vanish(browser, f"Reel {reel}")
-        browser.run("choose", *given)
-        expected = ["solid"] * earned + ["hollow"] * (most - earned)
-        expect_in_any_colors(browser, "stars", expected, f"Reel {reel}'s stars")
-        if reel in [2, 9]:
-            expect_nothing_to_vanish(browser, f"Reel {reel}'s report")
-        browser.run("choose", "Next")
-        if reel == 6:
-            browser.run("choose", "Start part two")
+    for screen in screens_of_show(browser, PACES):
+        if screen in STARS:
+            earned, most = STARS[screen]
+            expected = ["solid"] * earned + ["hollow"] * (most - earned)
+            expect_in_any_colors(browser, "stars", expected, f"The stars of {screen}")
+        if screen in ["reel 1", "report 2", "reel 7", "report 9", "credits"]:
+            expect_nothing_to_vanish(browser, f"The screen of {screen}")
 
-    for label in ["A model", "Next"] * 3:
-        browser.run("choose", label)
-    expect_nothing_to_vanish(browser, "The last screen")
     browser.run("openLogbook")
     expect_nothing_to_vanish(browser, "The logbook")
     expect_in_any_colors(browser, "readChart", CHART, "The chart")

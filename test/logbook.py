@@ -6,29 +6,18 @@ import time
 
 sys.dont_write_bytecode = True
 from support.chromium import site_in_chromium
-from support.visitor import FOR_6, FOR_24, HASTE, REFUSAL, STEPS, expect
+from support.visitor import FOR_6, FOR_24, HASTE, REFUSAL, STEPS, expect, play
+
+WARNINGS = ["The logbook couldn't be read.", "This browser couldn't save the logbook."]
 
 HELPERS = STEPS + """
 // Saves the entries where storage.records keeps them, once the page has made that place.
 async function fill(entries) {
   await openLogbook();
-  const opening = indexedDB.open("stet-files/");
-  await new Promise(done => opening.onsuccess = done);
-  const batch = opening.result.transaction("files", "readwrite");
-  entries.forEach((body, at) => batch.objectStore("files").put(
-    { key: `logbook/old-${at}`, name: "", type: "", lastModified: 0, body }));
-  await new Promise(done => batch.oncomplete = done);
+  await changeRecords(records => entries.forEach((body, at) => records.put(
+    { key: `logbook/old-${at}`, name: "", type: "", lastModified: 0, body })));
 }
 
-async function guessAt(moment, pace) {
-  pedal(pace);
-  await pause(moment - Date.now() - 30);
-  while (Date.now() < moment);
-  await choose("That looks natural");
-}
-
-const planGuess = (moment, pace) => { guessAt(moment, pace) };
-const awaitReport = async () => { await button("Next") };
 const awaitRow = row => until(() => rows()[2].startsWith(row));
 """
 
@@ -79,9 +68,9 @@ def tabs_that_answer_at_once_log_each_reel_once(browser, site):
 
     moment = round(time.time() * 1000) + 2000
     for browser.session, pace in zip(tabs, [-17, -11, -19]):
-        browser.run("planGuess", moment, pace)
+        browser.run("chooseAt", moment, "That looks natural", pace)
     for browser.session in tabs:
-        browser.run("awaitReport")
+        browser.run("awaitButton", "Next")
 
     time.sleep(2)  # Each tab has yet to hear of the others' answers.
     told, books = [], []
@@ -98,17 +87,14 @@ def tabs_that_answer_at_once_log_each_reel_once(browser, site):
 
 def a_browser_that_refuses_storage_still_plays(browser, site):
     browser.open_tab(site, HELPERS + REFUSAL)
-    for label in ["Start the show", "That looks natural", "Next", "That looks natural"]:
-        browser.run("choose", label)
-    expected = ["The logbook couldn't be read.", "This browser couldn't save the logbook."]
-    expect(browser.run("texts", ".trouble"), expected, "The warnings")
+    play(browser, FOR_6, up_to="report 2")
+    expect(browser.run("texts", ".trouble"), WARNINGS, "The warnings")
 
 
 def a_refused_logbook_and_its_best_last_only_for_the_visit(browser, site):
-    warnings = ["The logbook couldn't be read.", "This browser couldn't save the logbook."]
     browser.open_tab(f"{site}/?show=7", HELPERS + HASTE + REFUSAL)
-    browser.run("play", FOR_24)
-    expect(browser.run("texts", ".trouble, .best"), [*warnings, "Your best is 24."], "The credits")
+    play(browser, FOR_24)
+    expect(browser.run("texts", ".trouble, .best"), [*WARNINGS, "Your best is 24."], "The credits")
     browser.run("openLogbook")
     expect(browser.run("rows")[2], "All 6 9.8 m/s² 0%", "The logbook")
 
@@ -116,7 +102,7 @@ def a_refused_logbook_and_its_best_last_only_for_the_visit(browser, site):
     browser.run("openLogbook")
     expect(browser.run("rows")[2], "All None yet", "The next visit's logbook")
     browser.run("choose", "Close")
-    browser.run("play", FOR_6)
+    play(browser, FOR_6)
     expect(browser.run("texts", ".best"), ["Your best is 6."], "The next visit's credits")
 
 

@@ -8,14 +8,14 @@ import sys
 
 sys.dont_write_bytecode = True
 from support.chromium import site_in_chromium
+from support.visitor import FOR_6, HASTE, STEPS, screens_of_show
 
-# The three that the rule was stated for, and then those of layout.tests.
+# Phones, tablets and desktops, with some on either side of each size at which the layout changes.
 WINDOWS = [
-    (1280, 800), (390, 760), (667, 375),
-    (320, 568), (360, 700), (544, 800), (545, 800), (768, 1024), (961, 1200), (480, 320),
-    (568, 320), (740, 360), (844, 390), (1000, 300), (500, 490), (672, 490), (673, 490),
-    (1089, 620), (1920, 1080), (320, 200), (360, 320), (412, 380), (320, 320), (560, 200),
-    (1000, 200), (320, 550),
+    (1280, 800), (390, 760), (667, 375), (320, 568), (360, 700), (544, 800), (545, 800),
+    (768, 1024), (961, 1200), (480, 320), (568, 320), (740, 360), (844, 390), (1000, 300),
+    (500, 490), (672, 490), (673, 490), (1089, 620), (1920, 1080), (320, 200), (360, 320),
+    (412, 380), (320, 320), (560, 200), (1000, 200), (320, 550),
 ]
 
 # In these, each screen is looked at again in forced colors.
@@ -25,34 +25,22 @@ FORCED_WINDOWS = [(1280, 800), (390, 760), (320, 200)]
 GROUND = 1 / 8
 LEAST_CONTRAST = 1 / 2
 
-# This runs before the page does. Frames then come only when they're asked for, so the page doesn't
-# paint over the flat color.
-HELPERS = """
-let waiting = [], clock = 0;
-const realFrame = requestAnimationFrame.bind(window);
-window.requestAnimationFrame = callback => waiting.push(callback);
-const pause = () => new Promise(done => setTimeout(done, 10));
+HELPERS = STEPS + HASTE + """
+// While a picture is looked at, the page's frames are held back, so that it doesn't paint over the
+// flat color.
+let picture = null, heldBack = [];
+const hastyFrame = requestAnimationFrame;
+window.requestAnimationFrame = callback =>
+  hastyFrame(time => picture ? heldBack.push(callback) : callback(time));
 
-let picture;
-
-function lookAt(screen) { picture = document.querySelectorAll(".screen canvas")[screen] }
-
-async function playASecond() {
-  clock += 1000;
-  for (const callback of waiting.splice(0)) callback(clock);
-  await pause();
+async function lookAt(film) {
+  await new Promise(requestAnimationFrame);
+  picture = all(".screen canvas")[film];
 }
 
-async function choose(label) {
-  const find = () => [...document.querySelectorAll("button")].find(it => it.innerText == label);
-  for (let tries = 0; !find() || !waiting.length; tries++) {
-    if (tries == 1000) throw new Error(`there's no "${label}" to press`);
-    await pause();
-  }
-  await playASecond();
-  await playASecond();
-  find().click();
-  await playASecond();
+function lookAway() {
+  picture = null;
+  for (const callback of heldBack.splice(0)) requestAnimationFrame(callback);
 }
 
 async function paint(color, showsHeads) {
@@ -67,14 +55,10 @@ async function paint(color, showsHeads) {
   await new Promise(realFrame);
 }
 
-async function pixels(png) {
-  const bytes = Uint8Array.from(atob(png), letter => letter.charCodeAt(0));
-  const image = await createImageBitmap(new Blob([bytes]));
-  const pen = new OffscreenCanvas(image.width, image.height).getContext("2d");
-  pen.drawImage(image, 0, 0);
+function pixels(png) {
   const box = picture.getBoundingClientRect();
   const [left, top] = [Math.ceil(box.left), Math.ceil(box.top)];
-  return pen.getImageData(left, top, Math.floor(box.right) - left, Math.floor(box.bottom) - top);
+  return decode(png, [left, top, Math.floor(box.right) - left, Math.floor(box.bottom) - top]);
 }
 
 // How far up the picture the heads reach, and the least contrast that's left anywhere without
@@ -102,12 +86,13 @@ def photograph(browser, color, shows_heads):
     return browser.screenshot()
 
 
-def faults_of(browser, stage, screen=0):
-    browser.run("lookAt", screen)
+def faults_of(browser, stage, film=0):
+    browser.run("lookAt", film)
     browser.set_colors("light", is_forced=True)
     yield from faults_in_windows(browser, f"{stage}, in forced colors,", FORCED_WINDOWS)
     browser.set_colors("light", is_forced=False)
     yield from faults_in_windows(browser, stage, WINDOWS)
+    browser.run("lookAway")
 
 
 def faults_in_windows(browser, stage, windows):
@@ -123,15 +108,14 @@ def faults_in_windows(browser, stage, windows):
 
 def faults_in_show(browser, address):
     browser.open_tab(address, HELPERS)
-    browser.run("choose", "Start the show")
-    yield from faults_of(browser, "A speed reel")
-    browser.run("choose", "That looks natural")
-    yield from faults_of(browser, "The guess")
-    yield from faults_of(browser, "The true speed", screen=1)
-    for label in ["Next", "That looks natural"] * 5 + ["Next", "Start part two"]:
-        browser.run("choose", label)
-    yield from faults_of(browser, "A trick reel")
-    browser.run("choose", "A model")  # This fails unless the reel was waiting for its answer.
+    for screen in screens_of_show(browser, FOR_6):
+        if screen == "reel 1":
+            yield from faults_of(browser, "A speed reel")
+        elif screen == "report 1":
+            yield from faults_of(browser, "The guess")
+            yield from faults_of(browser, "The true speed", film=1)
+        elif screen == "reel 7":
+            yield from faults_of(browser, "A trick reel")
 
 
 def main():

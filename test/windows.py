@@ -9,10 +9,9 @@ import sys
 
 sys.dont_write_bytecode = True
 from support.chromium import site_in_chromium
-from support.visitor import FOR_6, FOR_24, HASTE, REFUSAL, STEPS
+from support.visitor import FOR_6, FOR_24, HASTE, REFUSAL, STEPS, expect, presses_of_show
 
 HELPERS = STEPS + HASTE + """
-const all = selector => [...document.querySelectorAll(selector)];
 const boxes = selector => all(selector).filter(it => it.checkVisibility()).map(boxOf);
 const boxOf = it => Object.assign(it.getBoundingClientRect(), { name: it.innerText || it.className });
 
@@ -24,6 +23,8 @@ async function openFrame(address) {
 }
 
 const inFrame = (name, ...values) => frames[0][name](...values);
+
+function press(label, pace) { return label == "Logbook" ? openLogbook() : choose(label, pace) }
 
 function resize(width, height) {
   Object.assign(frameElement, { width, height });
@@ -51,10 +52,10 @@ function essentials() {
 }
 
 // Presses a button with the page scrolled by this share, and gives what's then out of sight.
-async function hiddenAfter(press, [width, height], share) {
+async function hiddenAfter(pressed, [width, height], share) {
   resize(width, height);
   scrollTo(0, share * (document.documentElement.scrollHeight - height));
-  await (press[0] == "Logbook" ? openLogbook() : choose(...press));
+  await press(...pressed);
   for (let frame = 0; frame < 2; frame++) await new Promise(realFrame);
   if (all("dialog[open]").length) return [];
   return essentials().filter(it => it.top < 0 || it.bottom > height).map(it => it.name);
@@ -108,7 +109,10 @@ function breaks(side) {
 
 WINDOWS = [(320, 200), (360, 320), (412, 380), (480, 320), (568, 320), (667, 375)]
 
-DRILL = [("Logbook",), ("Drill models",)] + [("A model",), ("Next",)] * 6
+# One screen of each kind. Of show 7's reels and reports, these have the longest words.
+KINDS_OF_SCREEN = [
+    "title", "reel 4", "report 4", "intermission", "report 9", "reel 12", "credits", "drill's end",
+]
 
 
 def windows_of_every_shape(browser):
@@ -121,13 +125,14 @@ def windows_of_every_shape(browser):
     return sorted({(width, height) for width, height in corners + squares + drawn if width >= 320})
 
 
-def presses(paces):
-    """From the title to the credits."""
-    yield ("Start the show",)
-    for pace in paces:
-        yield from [("That looks natural", pace), ("Next",)]
-    yield ("Start part two",)
-    yield from [("A model",), ("Next",)] * 6
+def presses_of_drill():
+    """A drill of models, from the credits, in the form that presses_of_show gives."""
+    presses = {"logbook": ("Logbook",)}
+    for number in range(1, 7):
+        presses[f"drill's reel {number}"] = ("Drill models",) if number == 1 else ("Next",)
+        presses[f"drill's report {number}"] = ("A model",)
+    presses["drill's end"] = ("Next",)
+    return presses
 
 
 def open_show(browser, site, more_helpers=""):
@@ -137,24 +142,23 @@ def open_show(browser, site, more_helpers=""):
 
 def every_screen_fits(browser, site):
     open_show(browser, site)
-    for number, press in enumerate(presses(FOR_24), 1):
-        browser.run("inFrame", "choose", *press)
+    for screen, press in presses_of_show(FOR_24).items():
+        browser.run("inFrame", "press", *press)
         for fault in browser.run("inFrame", "misfitsIn", WINDOWS):
-            yield f"After press {number}, {fault}"
+            yield f"On the screen of {screen}, {fault}"
 
 
 def each_kind_of_screen_fits_any_window(browser, site, more_helpers="", scroll_bar=0):
-    """Of show 7's screens, these have the longest captions and reports."""
     open_show(browser, site, more_helpers)
     windows = windows_of_every_shape(browser)
-    for number, press in enumerate([None, *presses(FOR_6), *DRILL]):
-        if press == ("Logbook",):
-            browser.run("inFrame", "openLogbook")
-        elif press:
-            browser.run("inFrame", "choose", *press)
-        if number in [0, 7, 8, 13, 19, 24, 26, 40]:
+    presses = {"title": None, **presses_of_show(FOR_6), **presses_of_drill()}
+    expect(set(KINDS_OF_SCREEN) - set(presses), set(), "The screens that never come up")
+    for screen, press in presses.items():
+        if press:
+            browser.run("inFrame", "press", *press)
+        if screen in KINDS_OF_SCREEN:
             for fault in browser.run("inFrame", "misfitsIn", windows, scroll_bar):
-                yield f"After press {number}, {fault}"
+                yield f"On the screen of {screen}, {fault}"
 
 
 def they_fit_under_two_warnings_and_beside_a_scroll_bar(browser, site):
@@ -163,12 +167,18 @@ def they_fit_under_two_warnings_and_beside_a_scroll_bar(browser, site):
 
 def each_screen_opens_on_what_matters(browser, site):
     """Each press is made in a window of its own, from the page's top, its foot or between."""
+    show, drill = presses_of_show(FOR_6), presses_of_drill()
+    another_drill = {**drill, "drill's reel 1": ("Drill again",)}
+    del another_drill["logbook"]
+    another_show = {**show, "reel 1": ("Another show",)}
+    sittings = [show, drill, another_drill, *[another_show] * 3]
+    presses = [press for sitting in sittings for press in sitting.values()]
+
     draw = random.Random(1)
     for more_helpers in ["", REFUSAL]:
         open_show(browser, site, more_helpers)
         windows = [size for size in windows_of_every_shape(browser) if 550 <= size[1] <= 720]
-        again = [("Another show",), *list(presses(FOR_6))[1:]]
-        for press in [*presses(FOR_6), *DRILL, ("Drill again",), *DRILL[2:], *again * 3]:
+        for press in presses:
             size, share = draw.choice([(320, 550), draw.choice(windows)]), draw.choice([0, 0.5, 1])
             for name in browser.run("inFrame", "hiddenAfter", press, size, share):
                 yield f"After {press} at {size}, {name!r} is out of sight"
