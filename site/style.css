@@ -236,7 +236,7 @@ button.primary:enabled:hover { background: #f2cd83 }
 /* Dialogs */
 
 dialog > header { display: flex; align-items: center; justify-content: space-between; gap: 1rem }
-dialog.record { width: min(56rem, 100% - 1.5rem); max-width: none }
+dialog.reel-by-reel { width: min(56rem, 100% - 1.5rem); max-width: none }
 dialog.help { width: min(38rem, 100% - 1.5rem); max-width: none }
 dialog.help p { margin-block: 0.75rem }
 dialog.help strong { color: var(--gold) }

@@ -10,7 +10,7 @@ import ./ui/archive
 import ./ui/desk { Desk }
 import ./ui/game
 import ./ui/keys
-import ./ui/ledger { Ledger, LogbookButton }
+import ./ui/logbook_dialog { LogbookButton, LogbookDialog }
 import ./ui/pianist { MusicButton }
 import ./ui/screens { Stage }
 
@@ -49,8 +49,8 @@ view Page() {
       <Desk/>
     </main>
     if keys.shows_help { <keys.Help/> }
-    if ledger.is_open {
-      <Ledger can_drill={game.show.allows_drill()} on.drill={game.start_drill(value)}/>
+    if logbook_dialog.is_open {
+      <LogbookDialog can_drill={game.show.allows_drill()} on.drill={game.start_drill(value)}/>
     }
     <dialog.ConfirmDialog/>
     <toasts.ToastList/>

@@ -1,7 +1,7 @@
 // What's saved as a show is played, and what a replay is told.
 import test_tabs { BrowserTab, css, wait }
 import ./rules/playbill { Program }
-import ./reader { clear_logbook, read_logbook }
+import ./logbook_steps { clear_logbook, read_logbook }
 import ./visitor {
   answer_rightly, choose, is_seen_before, no_best_yet, open_show, play_first_act, play_for_22,
   play_for_6, play_second_act, play_speed_reels, saved_best, six_models, true_paces_of_7,

@@ -1,5 +1,5 @@
 import test_tabs { BrowserTab, css }
-import ./reader { open_logbook, store_guess }
+import ./logbook_steps { open_logbook, store_guess }
 import ./visitor { open_show, play_first_act }
 
 with test_tabs

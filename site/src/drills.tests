@@ -1,5 +1,5 @@
 import test_tabs { BrowserTab, css, role, wait }
-import ./reader { open_logbook, read_logbook }
+import ./logbook_steps { open_logbook, read_logbook }
 import ./rules/pace
 import ./visitor { choose, is_seen_before, no_best_yet, open_show, play_speed_reels, saved_best }
 

@@ -1,5 +1,5 @@
 import test_tabs { BrowserTab, css, wait }
-import ./reader { clear_logbook, open_logbook, store_guess }
+import ./logbook_steps { clear_logbook, open_logbook, store_guess }
 import ./visitor {
   choose, no_best_yet, open_show, play_first_act, play_for_22, play_for_6, play_speed_reels,
 }

@@ -3,19 +3,22 @@
 // The film's seconds are those that pass while it plays at the opening pace. Every film has as many
 // frames as any other, so its length tells nothing. One that looks too fast was shot with the
 // camera cranked too slowly, and has more of life between one frame and the next.
-import random { Rng }
+import random
 import ../rules/reels { Speed }
-import ./point { Point, point }
 import ./queue
 import ./scene { Scene }
 import ./splash { Drop, Fleck }
-import ./stunts { Fall, Pose, Prop, Stunt }
+import ./stunts { Fall, Pose, Stunt }
 
 // In the film's seconds.
 pub const length = 9.0
 
 const frames_per_second = 60.0
+
+// There's a frame at each end of the film, so that every moment has one on either side.
 const frame_count = 541
+
+expect F64(frame_count) == length * frames_per_second + 1.0
 
 // Where one thing is in each frame, from `first_frame` until it's gone.
 pub data Track { radius: F64, first_frame: Int = 0, poses: List<Pose> }

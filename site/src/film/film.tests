@@ -1,5 +1,6 @@
 import ../art/sketch { Sketch }
 import ./blocking { Blocking, Shot, Yardstick }
+import ./point { point }
 
 // This falls 4.905 m, so it hits the water at 2 seconds.
 const barrel = Fall {

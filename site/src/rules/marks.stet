@@ -1,14 +1,14 @@
 // The player's answers, and the stars that they earn.
 import json { Json }
 import ./pace { Pace }
-import ./playbill
+import ./playbill { reels_per_act }
 import ./reels { SpeedReel, Tempo, TrickReel }
 
 pub const stars_per_guess = 3
 pub const stars_per_call = 2
 
-// What a whole show can earn, with six reels of each kind.
-pub type Score = Int where 0 <= it <= 6 * (stars_per_guess + stars_per_call)
+// What a whole show can earn, with an act of each kind of reel.
+pub type Score = Int where 0 <= it <= reels_per_act * (stars_per_guess + stars_per_call)
 
 // The pace that the player settled on for a speed reel.
 pub data Guess { reel: SpeedReel, pace: Pace }

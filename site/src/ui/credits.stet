@@ -1,4 +1,4 @@
-// The closing credits, and the record of each reel.
+// The closing credits, and the "Reel by reel" table.
 import browser
 import fields
 import icons { Icon }
@@ -31,7 +31,7 @@ pub view CreditsCard() {
 }
 
 pub view Ending() {
-  var shows_record = false
+  var shows_reel_by_reel = false
 
   <div class="report">
     <h2>{words.score(game.show)}</h2>
@@ -40,7 +40,7 @@ pub view Ending() {
       "knows."
     </p>
     <div class="row">
-      <button on.click={@shows_record = true}><Icon name={icons.film}/>"Reel by reel"</button>
+      <button on.click={@shows_reel_by_reel = true}><Icon name={icons.film}/>"Reel by reel"</button>
       <button on.click={await copy_challenge()}>
         <Icon name={icons.ticket}/>"Challenge a friend"
       </button>
@@ -51,7 +51,7 @@ pub view Ending() {
     }
   </div>
   <button class="primary big" autofocus on.click={game.start_again()}>"Another show"</button>
-  if @shows_record { <Record on.close={@shows_record = false}/> }
+  if @shows_reel_by_reel { <ReelByReel on.close={@shows_reel_by_reel = false}/> }
 }
 
 fn copy_challenge() {
@@ -91,7 +91,7 @@ fn rows(finished: Show) -> List<Row> {
   all
 }
 
-view Record(on.close) {
+view ReelByReel(on.close) {
   live columns = [
     data_table.column("number", "Reel"),
     data_table.column("film", "Film"),
@@ -101,7 +101,7 @@ view Record(on.close) {
   ]
   live table = data_table.table(rows(game.show), row => "{row.number}", @columns)
 
-  <dialog.Dialog class="record" aria-label="Reel by reel" on.close={on.close()}>
+  <dialog.Dialog class="reel-by-reel" aria-label="Reel by reel" on.close={on.close()}>
     <header>
       <h2>"Reel by reel"</h2>
       <button autofocus on.click={on.close()}>"Close"</button>

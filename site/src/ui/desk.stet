@@ -4,7 +4,7 @@ import ../rules/marks { Call, Guess }
 import ../rules/pace
 import ./credits { Ending }
 import ./game
-import ./ledger
+import ./logbook_dialog
 import ./rider { Rider }
 import ./words
 
@@ -114,7 +114,9 @@ view DrillEnding() {
   <div class="report">
     <p>"Practice is the only cure for a dreamy eye, or a hasty one."</p>
     <div class="row">
-      <button on.click={ledger.open()}><Icon name={icons.book_open}/>"Open the logbook"</button>
+      <button on.click={logbook_dialog.open()}>
+        <Icon name={icons.book_open}/>"Open the logbook"
+      </button>
       <button on.click={game.start_again()}><Icon name={icons.ticket}/>"Another show"</button>
     </div>
   </div>

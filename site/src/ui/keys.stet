@@ -3,7 +3,7 @@ import widgets/dialog
 import widgets/shortcuts { Command }
 import ../rules/playbill { longest_drill, shortest_drill }
 import ./game
-import ./ledger
+import ./logbook_dialog
 
 type Action = slower | faster | left_pedal | right_pedal | full_size | model | help
 
@@ -27,7 +27,7 @@ pub fn press(key: KeyEvent) {
   if key.key == "Enter" and key.repeat { key.prevent_default() }
 
   // A dialog keeps its keys to itself only while the focus is in it.
-  if ledger.is_open { return }
+  if logbook_dialog.is_open { return }
 
   chosen = @listener.press(key, commands) else return
   match chosen {

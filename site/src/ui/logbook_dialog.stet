@@ -26,7 +26,7 @@ pub view LogbookButton() {
   </button>
 }
 
-pub view Ledger(can_drill: Bool, on.drill: DrillPlan) {
+pub view LogbookDialog(can_drill: Bool, on.drill: DrillPlan) {
   live book = Logbook(archive.entries)
   live guesses = @book.guesses()
 

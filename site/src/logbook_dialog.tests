@@ -1,5 +1,5 @@
 import test_tabs { becomes_true, css, role, wait }
-import ./reader {
+import ./logbook_steps {
   blank, clear_logbook, figures_on, no_calls, open_logbook, read_logbook, store_guess,
 }
 import ./rules/playbill { Program }
