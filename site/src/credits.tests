@@ -1,4 +1,5 @@
 import test_tabs { BrowserTab, css, wait }
+import ./logbook_steps { store_best }
 import ./rules/playbill { Playbill }
 import ./visitor {
   choose, open_show, play_first_act, play_for_24, play_second_act, play_speed_reels, saved_best,
@@ -58,7 +59,7 @@ test "the credits state the gravity that the guesses point to, and list each ree
 test "someone who never pedals earns nothing for it, and keeps an earlier best" {
   set_time_limit(120s)
   tab = open_show(7)
-  tab.store(:local, "most-stars", "21")
+  store_best(tab, 21)
   play_first_act(tab, [0, 0, 0, 0, 0, 0])
   play_second_act(tab, ["A model", "A model", "A model", "A model", "A model", "A model"])
   expect tab.texts(css(".credits h2")) == ["9.6 m/s²"]

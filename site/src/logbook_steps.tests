@@ -41,6 +41,9 @@ pub fn store_guess(tab: BrowserTab, number: Int, setting: Setting, error: Int) {
   tab.store_file("logbook/old-{number}", json.encode(entry))
 }
 
+// Saves a best score, as another tab would have.
+pub fn store_best(tab: BrowserTab, stars: Int) { tab.store_file("bests/earlier", "{stars}") }
+
 pub fn clear_logbook(tab: BrowserTab, reply: Str) {
   open_logbook(tab)
   tab.click("Clear the logbook")
