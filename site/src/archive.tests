@@ -7,7 +7,7 @@ import ./logbook_steps {
 import ./rules/playbill { Program }
 import ./visitor {
   answer_rightly, choose, is_seen_before, no_best_yet, open_show, play_first_act, play_for_22,
-  play_second_act, play_speed_reels, saved_best, six_models, true_paces_of_7,
+  play_second_act, play_speed_reels, play_to_read_best, six_models, true_paces_of_7,
 }
 
 with test_tabs
@@ -122,7 +122,7 @@ test "one answer that was seen before is enough to keep a show from the best" {
   tab.reload()
   choose(tab, "Start the show")
   expect answer_rightly(tab, Program(7, none)) == [true] + List.filled(11, false)
-  expect tab.is_visible(no_best_yet) and saved_best(tab) == no_best_yet
+  expect tab.is_visible(no_best_yet) and play_to_read_best(tab) == no_best_yet
 }
 
 test "a perfect show sets a best of 30" {
@@ -130,7 +130,7 @@ test "a perfect show sets a best of 30" {
   tab = open_show(7)
   choose(tab, "Start the show")
   _ = answer_rightly(tab, Program(7, none))
-  expect saved_best(tab) == "Your best is 30." and tab.count(css(".trouble")) == 0
+  expect play_to_read_best(tab) == "Your best is 30." and tab.count(css(".trouble")) == 0
 }
 
 test "the answers and the best stay until they're cleared, and then a show is logged afresh" {

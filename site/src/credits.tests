@@ -2,7 +2,8 @@ import test_tabs { BrowserTab, css, wait }
 import ./logbook_steps { store_best }
 import ./rules/playbill { Playbill }
 import ./visitor {
-  choose, open_show, play_first_act, play_for_24, play_second_act, play_speed_reels, saved_best,
+  choose, open_show, play_first_act, play_for_24, play_for_6, play_second_act, play_speed_reels,
+  play_to_read_best, six_models,
 }
 
 with test_tabs
@@ -43,7 +44,7 @@ test "the credits state the gravity that the guesses point to, and list each ree
 
   // The new show's link has to open the new show's reels.
   play_speed_reels(tab, [0, 0, 0, 0, 0, 0])
-  play_second_act(tab, ["A model", "A model", "A model", "A model", "A model", "A model"])
+  play_second_act(tab, six_models)
   tab.click("Challenge a friend")
   (_, digits) = (tab.copied() else panic("nothing was copied")).cut_last('=')
   number = digits?.to_int() else panic("the link has no number")
@@ -52,7 +53,7 @@ test "the credits state the gravity that the guesses point to, and list each ree
   titles = linked.first_act.reels.map(reel => reel.setting.title)
     + linked.second_act.reels.map(reel => reel.setting.title)
   expect number != 7 and column(tab, 2) == titles.map(title => copy title)
-  expect saved_best(tab) == "Your best is 19."
+  expect play_to_read_best(tab) == "Your best is 19."
 }
 
 // The true paces add up to 2, which leaves the films a third of a notch too slow on average.
@@ -60,13 +61,12 @@ test "someone who never pedals earns nothing for it, and keeps an earlier best" 
   set_time_limit(120s)
   tab = open_show(7)
   store_best(tab, 21)
-  play_first_act(tab, [0, 0, 0, 0, 0, 0])
-  play_second_act(tab, ["A model", "A model", "A model", "A model", "A model", "A model"])
+  play_for_6(tab)
   expect tab.texts(css(".credits h2")) == ["9.6 m/s²"]
   expect tab.is_visible("That's nearest to Earth, but you never settled.")
   expect tab.texts(css(".credits dd")) == ["9.8 m/s²", "2.8 to 26.2 m/s²", "0 of 3"]
   expect tab.is_visible("6 stars out of 30") and tab.is_visible("Your best is 21.")
-  expect saved_best(tab) == "Your best is 21."
+  expect play_to_read_best(tab) == "Your best is 21."
 }
 
 // Plays show 7 at one pace, and calls every trick reel wrongly.

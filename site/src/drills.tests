@@ -1,7 +1,9 @@
 import test_tabs { BrowserTab, css, role, wait }
-import ./logbook_steps { open_logbook, read_logbook }
+import ./logbook_steps { open_logbook, read_logbook, store_best }
 import ./rules/pace
-import ./visitor { choose, is_seen_before, no_best_yet, open_show, play_speed_reels, saved_best }
+import ./visitor {
+  choose, is_seen_before, no_best_yet, open_show, play_speed_reels, play_to_read_best,
+}
 
 with test_tabs
 
@@ -84,21 +86,30 @@ Loaded is Random {
   fn bytes(self, n: Int) -> List<u8> { List.filled(n, u8(0)) }
 }
 
+// Sits through so many drills in another browser, to learn the reels that a Loaded page will draw.
+fn rehearse(button: Str, length: Int, drills: Int = 1) -> List<List<Played>> {
+  rehearsal = open_show(7, browser: "rehearsal")
+  start_drill_of(rehearsal, "{length}", button)
+  played = List.filled_by(drills, at => {
+    if at > 0 { choose(rehearsal, "Drill again") }
+    sit_through(rehearsal, length: length)
+  })
+
+  rehearsal.close()
+  played
+}
+
 test "a perfect drill earns 18 stars, and leaves the best alone" with Random = Loaded {} {
   set_time_limit(120s)
-  rehearsal = open_show(7, browser: "rehearsal")
-  rehearsal.store(:local, "most-stars", "10")
-  start_drill(rehearsal, "Drill swings")
-  reels = sit_through(rehearsal)
-  rehearsal.close()
+  reels = rehearse("Drill swings", 6)[0]
 
   tab = open_show(7)
-  tab.store(:local, "most-stars", "10")
+  store_best(tab, 10)
   start_drill(tab, "Drill swings")
   play_speed_reels(tab, reels.map(reel => reel.true_pace))
   expect tab.is_visible("18 stars out of 18")
   expect read_logbook(tab)[..2] == ["Falls None yet", "Swings 6 9.8 m/s² 0%"]
-  expect saved_best(tab) == "Your best is 10."
+  expect play_to_read_best(tab) == "Your best is 10."
 }
 
 test "a drill of models goes straight to its six trick reels" {
@@ -121,7 +132,7 @@ test "a drill of models goes straight to its six trick reels" {
   choose(tab, "Drill again")
   expect tab.is_visible("Full size, or a slowed-down model?")
   tab.reload()
-  expect tab.is_visible("Start the show") and saved_best(tab) == no_best_yet
+  expect tab.is_visible("Start the show") and play_to_read_best(tab) == no_best_yet
 }
 
 test "a show offers drills at its title and its credits, and nowhere between" {
@@ -143,11 +154,8 @@ test "a show offers drills at its title and its credits, and nowhere between" {
 
 test "a drill of four falls has each setting once" with Random = Loaded {} {
   set_time_limit(120s)
-  rehearsal = open_show(7, browser: "rehearsal")
-  start_drill_of(rehearsal, "4", "Drill falls")
-  reels = sit_through(rehearsal, length: 4)
+  reels = rehearse("Drill falls", 4)[0]
   expect titles(reels) == "Cargo Overboard, No Ball Games, This Side Up, Trouble in the Kitchen"
-  rehearsal.close()
 
   tab = open_show(7)
   start_drill_of(tab, "4", "Drill falls")
@@ -155,7 +163,7 @@ test "a drill of four falls has each setting once" with Random = Loaded {} {
   play_speed_reels(tab, reels.map(reel => reel.true_pace))
   expect tab.is_visible("12 stars out of 12")
   expect read_logbook(tab)[..2] == ["Falls 4 9.8 m/s² 0%", "Swings None yet"]
-  expect saved_best(tab) == no_best_yet
+  expect play_to_read_best(tab) == no_best_yet
 }
 
 test "Drill again repeats the drill that has ended, whatever the box now holds" {
@@ -179,17 +187,11 @@ test "Drill again repeats the drill that has ended, whatever the box now holds" 
 
 test "two drills of twelve swings are the first 12 and the latest 12" with Random = Loaded {} {
   set_time_limit(300s)
-  rehearsal = open_show(7, browser: "rehearsal")
-  rehearsal.store(:local, "most-stars", "10")
-  start_drill_of(rehearsal, "12", "Drill swings")
-  first = sit_through(rehearsal, length: 12)
-  choose(rehearsal, "Drill again")
-  second = sit_through(rehearsal, length: 12)
+  [first, second] = rehearse("Drill swings", 12, drills: 2) else panic("two were rehearsed")
   expect titles(second) == "A Windy Night at the Inn, Hanging About" and second != first
-  rehearsal.close()
 
   tab = open_show(7)
-  tab.store(:local, "most-stars", "10")
+  store_best(tab, 10)
   start_drill_of(tab, "12", "Drill swings")
   play_speed_reels(tab, first.map(reel => reel.true_pace + 3))
   expect tab.is_visible("24 stars out of 36")
@@ -200,7 +202,7 @@ test "two drills of twelve swings are the first 12 and the latest 12" with Rando
   expect tab.is_visible("36 stars out of 36")
   tab.reload()
   expect read_logbook(tab)[1] == "Swings 24 10.4 m/s² 6% First 12: 9% Latest 12: 3%"
-  expect saved_best(tab) == "Your best is 10."
+  expect play_to_read_best(tab) == "Your best is 10."
 }
 
 const what_to_type = "Type an even number from 4 to 12."

@@ -1,7 +1,7 @@
 // Earlier versions kept the best as "most-stars" in localStorage.
 import test_tabs
 import ./logbook_steps { blank, clear_logbook, read_logbook }
-import ./visitor { no_best_yet, open_show, play_for_6, saved_best }
+import ./visitor { no_best_yet, open_show, play_for_6, play_to_read_best }
 
 with test_tabs
 
@@ -28,5 +28,5 @@ test "a best that an earlier version saves in another tab counts at once, and on
   tab = open_show(7)
   tab.store(:local, "most-stars", "21")
   play_for_6(tab)
-  expect tab.is_visible("Your best is 21.") and saved_best(tab) == "Your best is 21."
+  expect tab.is_visible("Your best is 21.") and play_to_read_best(tab) == "Your best is 21."
 }

@@ -3,7 +3,7 @@ import test_tabs { css }
 import ./logbook_steps { blank, clear_logbook, figures_on, open_logbook, read_logbook, store_guess }
 import ./visitor {
   choose, is_seen_before, no_best_yet, open_show, play_first_act, play_for_22, play_for_6,
-  saved_best,
+  play_to_read_best,
 }
 
 with test_tabs
@@ -25,7 +25,7 @@ test "with the storage full, a whole show plays, and the page says that it could
   tab.visit("/?show=7")
   choose(tab, "Start the show")
   choose(tab, "That looks natural")
-  expect is_seen_before(tab) and saved_best(tab) == "Your best is 22."
+  expect is_seen_before(tab) and play_to_read_best(tab) == "Your best is 22."
 }
 
 test "clearing also forgets what there was no room to save" {
@@ -40,7 +40,7 @@ test "clearing also forgets what there was no room to save" {
   tab.reload()
   expect read_logbook(tab) == blank and tab.stored(:local, "most-stars") is none
   tab.set_storage_full(false)
-  expect saved_best(tab) == no_best_yet
+  expect play_to_read_best(tab) == no_best_yet
 }
 
 const damaged = "Some of the logbook couldn't be read."

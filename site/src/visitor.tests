@@ -39,7 +39,8 @@ pub fn play_second_act(tab: BrowserTab, verdicts: [Str]) {
   }
 }
 
-// The ticket's first case, which earns 22 stars in show 7.
+// In show 7, these guesses are off by 6, -2, 0, 4, -5 and -1 notches, which earns 14 stars, and the
+// four right calls earn 8.
 pub fn play_for_22(tab: BrowserTab) {
   play_first_act(tab, [-11, -11, -15, 15, 17, 9])
   play_second_act(tab, ["Full size", "A model", "Full size", "A model", "A model", "Full size"])
@@ -57,11 +58,12 @@ pub fn play_for_24(tab: BrowserTab) {
 // Three of the trick reels are models, so this earns 6 stars in any show.
 pub fn play_for_6(tab: BrowserTab) {
   play_first_act(tab, [0, 0, 0, 0, 0, 0])
-  play_second_act(tab, ["A model", "A model", "A model", "A model", "A model", "A model"])
+  play_second_act(tab, six_models)
 }
 
-// What the credits say of the best on a new visit. It adds a show's answers to the logbook.
-pub fn saved_best(tab: BrowserTab) -> Text {
+// Only the credits give the best, so this plays show 500 on a new visit, and returns what they say.
+// That leaves the best alone, but adds the show's answers to the logbook.
+pub fn play_to_read_best(tab: BrowserTab) -> Text {
   tab.visit("/?show=500")
 
   // With a reel seen before, this show can't set the best itself.
