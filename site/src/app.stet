@@ -7,6 +7,9 @@ import ./film/splash
 import ./film/stunts { Fall, Swing }
 import ./sets/studio
 import ./ui/archive
+import ./ui/archive/answers
+import ./ui/archive/best
+import ./ui/archive/old_best
 import ./ui/desk { Desk }
 import ./ui/game
 import ./ui/keys
@@ -26,9 +29,12 @@ claim never uses Cinema.go_on except [game.go_on]
 
 // Nothing is forgotten unless the player has just agreed to it.
 claim before archive.clear() { dialog.confirm returned true }
+claim never uses answers.clear except [archive.clear]
+claim never uses best.clear except [archive.clear]
+claim never uses old_best.clear except [archive.clear]
 
 // Only an answer is ever logged.
-claim never uses archive.save except [game.log_new_answer]
+claim never uses answers.save except [game.log_new_answer]
 
 view Page() {
   <div class="house dark" on.keydown={keys.press(event)}>

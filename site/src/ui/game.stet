@@ -9,6 +9,8 @@ import ../rules/playbill { DrillPlan }
 import ../rules/sitting { Sitting }
 import ../rules/strokes { Strokes }
 import ./archive
+import ./archive/answers
+import ./archive/best
 
 const show_numbers = 1_000_000
 
@@ -38,9 +40,9 @@ task run_projectors {
 }
 
 task look_for_earlier_answers {
-  restart on archive.entries
+  restart on answers.entries
 
-  @sitting.check_against(archive.entries)
+  @sitting.check_against(answers.entries)
 }
 
 pub fn pedal(new_pace: Pace) {
@@ -70,14 +72,15 @@ fn log_new_answer() {
 
   // A key that's pressed again is no new answer.
   if reel.place < @sitting.given.size { return }
-  if @sitting.answer(reel, answer, Clock.now(), archive.entries) is some(entry) {
-    archive.save(entry)
+  if @sitting.answer(reel, answer, Clock.now(), answers.entries) is some(entry) {
+    answers.save(entry)
+    archive.retry_failed_bests()
   }
 }
 
 pub fn go_on() {
   @cinema.go_on()
-  if @sitting.stars_for_best(@show) is some(stars) { archive.offer_as_best(stars) }
+  if @sitting.stars_for_best(@show) is some(stars) { best.offer(stars) }
 }
 
 pub fn start_again() {

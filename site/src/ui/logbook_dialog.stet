@@ -10,6 +10,7 @@ import ../rules/logbook { Logbook }
 import ../rules/marks { Call, Guess }
 import ../rules/playbill { Drill, DrillPlan, longest_drill, shortest_drill }
 import ./archive
+import ./archive/answers
 import ./chart { Chart }
 import ./words
 
@@ -27,7 +28,7 @@ pub view LogbookButton() {
 }
 
 pub view LogbookDialog(can_drill: Bool, on.drill: DrillPlan) {
-  live book = Logbook(archive.entries)
+  live book = Logbook(answers.entries)
   live guesses = @book.guesses()
 
   fn choose(plan: DrillPlan) {
