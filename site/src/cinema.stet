@@ -150,6 +150,7 @@ pub fn Cinema.go_on(edit self) {
       @projector =
         thread_trick_reel(TrickReel { setting: :lighthouse, seed: 0, build: sample_build })
     }
+    // The rider and the pianist follow the pace, and would otherwise keep to the last guess.
     :drill_end => @projector.pedal(pace.opening)
     else => return
   }

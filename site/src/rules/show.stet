@@ -53,27 +53,28 @@ pub spec fn Show.awaits_answer(self) -> Bool { @stage is :pedaling(_) | :judging
 
 pub fn Show.allows_drill(self) -> Bool { @stage is :title | :credits | :drill_end }
 
-// Moves to the next stage, unless this one is waiting for an answer.
+// Moves to the next stage, unless this one is waiting for an answer or is the last.
 pub fn Show.go_on(edit self) {
   claim @number == old @number and @drill == old @drill
   claim @program == old @program and @guesses == old @guesses and @calls == old @calls
   claim (@stage == old @stage) == (old @stage is :pedaling(_) | :judging(_) | :credits | :drill_end)
 
-  match @stage {
-    :title | :comparing(_) => {
-      @stage = match @program.speed_reels().get(@guesses.size) {
-        some(reel) => :pedaling(reel)
-        none => if @drill is none { :intermission } else { @next_trick_stage() }
-      }
-    }
-    :intermission | :unmasking(_) => @stage = @next_trick_stage()
-    :pedaling(_) | :judging(_) | :credits | :drill_end => return
-  }
+  if @stage is :pedaling(_) | :judging(_) | :credits | :drill_end { return }
+  @stage = if @drill is none { @next_stage_of_show() } else { @next_stage_of_drill() }
 }
 
-fn Show.next_trick_stage(self) -> Stage {
+fn Show.next_stage_of_show(self) -> Stage {
+  is_first_act_over = @stage is :comparing(_) and @guesses.size == reels_per_act
+  if is_first_act_over { :intermission } else { @next_reel() else :credits }
+}
+
+fn Show.next_stage_of_drill(self) -> Stage { @next_reel() else :drill_end }
+
+// The first reel of the program that has yet to be answered, if there is one.
+fn Show.next_reel(self) -> Stage? {
+  if @program.speed_reels().get(@guesses.size) is some(reel) { return :pedaling(reel) }
   if @program.trick_reels().get(@calls.size) is some(reel) { return :judging(reel) }
-  if @drill is none { :credits } else { :drill_end }
+  none
 }
 
 pub fn Show.guess(edit self, pace: Pace) {

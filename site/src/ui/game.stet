@@ -88,18 +88,20 @@ pub fn start_again() {
 
   // A number in the address would bring the old show back at a reload.
   if router.query("show") is not none { router.replace("./") }
-  start(Random.below(show_numbers), none)
+  start_at_first_reel(Random.below(show_numbers), none)
 }
 
 pub fn start_drill(drill: DrillPlan) {
-  if @show.allows_drill() { start(Random.below(drill_numbers), drill) }
+  if @show.allows_drill() { start_at_first_reel(Random.below(drill_numbers), drill) }
 }
 
 pub fn drill_again() {
   if @cinema.is_settled() and @show.drill is some(drill) { start_drill(drill) }
 }
 
-fn start(number: Int, drill: DrillPlan?) {
+// Every cinema opens on its title, but only a visit's first show stays there. A player who asks for
+// a drill or another show has seen it already, so this moves straight on.
+fn start_at_first_reel(number: Int, drill: DrillPlan?) {
   @cinema = Cinema(number, drill: drill)
   @sitting = Sitting(page.uuid())
   go_on()
