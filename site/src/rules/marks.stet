@@ -39,12 +39,12 @@ pub proof fn closer_never_earns_less(reel: SpeedReel, closer: Pace, farther: Pac
   claim Guess { reel, pace: closer }.stars() >= Guess { reel, pace: farther }.stars()
 }
 
-pub proof fn not_pedaling_earns_nothing(act: playbill.FirstAct) {
+pub proof fn not_pedaling_earns_nothing(act: playbill.SpeedAct) {
   claim every reel in act.reels { Guess { reel, pace: pace.opening }.stars() == 0 }
 }
 
 // The pedals go far enough past any reel's true pace, on both sides, to lose a star.
-pub proof fn every_reel_can_be_overshot(act: playbill.FirstAct) {
+pub proof fn every_reel_can_be_overshot(act: playbill.SpeedAct) {
   claim every reel in act.reels {
     pace.slowest < reel.true_pace < pace.fastest
       and Guess { reel, pace: pace.slowest }.stars() < stars_per_guess

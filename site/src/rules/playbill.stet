@@ -19,14 +19,14 @@ const farthest_start = 24
 
 const scene_seeds = 1_000_000
 
-const first_act_settings: [Setting; 6] = [:kitchen, :inn, :alley, :warehouse, :clock_tower, :harbor]
+const speed_settings: [Setting; 6] = [:kitchen, :inn, :alley, :warehouse, :clock_tower, :harbor]
 
-pub type Playbill { pub readonly first_act: FirstAct, pub readonly second_act: SecondAct }
+pub type Playbill { pub readonly first_act: SpeedAct, pub readonly second_act: TrickAct }
   claim @first_act.reels.size == reels_per_act
 
 pub fn Playbill.new(seed: Int) -> Playbill {
   var rng = random.new(seed)
-  Playbill { first_act: FirstAct(edit rng, first_act_settings), second_act: SecondAct(edit rng) }
+  Playbill { first_act: SpeedAct(edit rng, speed_settings), second_act: TrickAct(edit rng) }
 }
 
 pub type Drill = falls | swings | models
@@ -45,26 +45,8 @@ pub fn DrillPlan.length(self) -> Int {
   if self is :falls(length) | :swings(length) { length } else { reels_per_act }
 }
 
-// The drill to play when the player has typed this for its length, if there is one.
-pub fn Drill.plan(self, typed: Str) -> DrillPlan? {
-  spec asked = typed.trim().to_int()
-  claim (result is not none) == (self == :models or asked is some(4 | 6 | 8 | 10 | 12))
-  claim match (self, result) {
-    (_, none) => true
-    (:falls, some(:falls(length))) | (:swings, some(:swings(length))) => asked == some(Int(length))
-    (:models, some(:models)) => true
-    else => false
-  }
-
-  if self == :models { return :models }
-  length = try act_length(typed)
-  if self == :falls { :falls(length) } else { :swings(length) }
-}
-
-pub fn act_length(typed: Str) -> ActLength? { ActLength.of(try typed.trim().to_int()) }
-
 // A drill is a single act, so whatever is claimed of an act holds for a drill too.
-pub type Program = show(Playbill) | speed_drill(FirstAct) | model_drill(SecondAct)
+pub type Program = show(Playbill) | speed_drill(SpeedAct) | model_drill(TrickAct)
 
 // The program is of the kind, the length and the settings that were asked for.
 pub spec fn is_as_asked(program: Program, drill: DrillPlan?) -> Bool {
@@ -81,7 +63,7 @@ pub spec fn is_as_asked(program: Program, drill: DrillPlan?) -> Bool {
 }
 
 // Each of the settings comes up at least once, and no other does.
-spec fn has_just(act: FirstAct, settings: [Setting]) -> Bool {
+spec fn has_just(act: SpeedAct, settings: [Setting]) -> Bool {
   every setting: Setting {
     settings.has(setting) == any reel in act.reels { reel.setting == setting }
   }
@@ -95,9 +77,9 @@ pub fn Program.new(seed: Int, drill: DrillPlan?) -> Program {
   // A stream of its own keeps a drill from telling anything about the show that has its seed.
   var rng = random.stream(seed, 1 + Int(plan.kind()))
   match plan {
-    :falls(length) => :speed_drill(FirstAct.drilling(edit rng, :fall, length))
-    :swings(length) => :speed_drill(FirstAct.drilling(edit rng, :swing, length))
-    :models => :model_drill(SecondAct(edit rng))
+    :falls(length) => :speed_drill(SpeedAct.drilling(edit rng, :fall, length))
+    :swings(length) => :speed_drill(SpeedAct.drilling(edit rng, :swing, length))
+    :models => :model_drill(TrickAct(edit rng))
   }
 }
 
@@ -117,7 +99,8 @@ pub fn Program.trick_reels(self) -> List<TrickReel> {
   }
 }
 
-pub type FirstAct { pub readonly reels: List<SpeedReel> }
+// A show's first act, or a drill of falls or swings.
+pub type SpeedAct { pub readonly reels: List<SpeedReel> }
   // Reels start too fast and too slow in equal numbers.
   claim 2 * @reels.count(reel => reel.opening_tempo() == :too_fast) == @reels.size
   claim 2 * @reels.count(reel => reel.opening_tempo() == :too_slow) == @reels.size
@@ -125,7 +108,7 @@ pub type FirstAct { pub readonly reels: List<SpeedReel> }
   claim every reel in @reels { nearest_start <= reel.true_pace.abs() <= farthest_start }
 
 // It has a reel for each of the settings.
-fn FirstAct.new(edit rng: Rng, take settings: List<Setting>) -> FirstAct {
+fn SpeedAct.new(edit rng: Rng, take settings: List<Setting>) -> SpeedAct {
   proved require settings.size % 2 == 0
   claim result.reels.size == old settings.size and has_just(result, old settings)
 
@@ -145,21 +128,22 @@ fn FirstAct.new(edit rng: Rng, take settings: List<Setting>) -> FirstAct {
   }
 
   rng.shuffle(edit reels)
-  FirstAct { reels }
+  SpeedAct { reels }
 }
 
 // Each setting that has this motion comes up once, and takes its chance for the other places.
-fn FirstAct.drilling(edit rng: Rng, motion: Motion, length: ActLength) -> FirstAct {
-  fitting = first_act_settings.filter(setting => setting.motion() == motion)
+fn SpeedAct.drilling(edit rng: Rng, motion: Motion, length: ActLength) -> SpeedAct {
+  fitting = speed_settings.filter(setting => setting.motion() == motion)
   repeats = List.filled_by(length - fitting.size, _ => fitting[rng.below(fitting.size)])
-  FirstAct(edit rng, fitting + repeats)
+  SpeedAct(edit rng, fitting + repeats)
 }
 
 fn speed_reel(edit rng: Rng, setting: Setting, true_pace: Pace) -> SpeedReel {
   SpeedReel { setting, seed: rng.below(scene_seeds), true_pace }
 }
 
-pub type SecondAct { pub readonly reels: List<TrickReel> }
+// A show's second act, or a drill of models.
+pub type TrickAct { pub readonly reels: List<TrickReel> }
   claim @reels.size == reels_per_act
   // These reels too are too fast and too slow in equal numbers.
   claim @reels.count(reel => reel.build.tempo() == :too_fast) == 1
@@ -169,7 +153,7 @@ pub type SecondAct { pub readonly reels: List<TrickReel> }
 
 // The two badly timed models are large, so their timing is the clue. The well timed one is tiny, so
 // its drops of water give it away. That's why each of these settings has a splash.
-fn SecondAct.new(edit rng: Rng) -> SecondAct {
+fn TrickAct.new(edit rng: Rng) -> TrickAct {
   var settings: [Setting; 6] = [:viaduct, :viaduct, :lighthouse, :lighthouse, :harbor, :harbor]
   rng.shuffle(edit settings)
 
@@ -188,7 +172,7 @@ fn SecondAct.new(edit rng: Rng) -> SecondAct {
   prove reels.count(reel => reel.build.tempo() == :too_slow) == 1
   prove reels.count(reel => reel.build == :full_size) == 3
   rng.shuffle(edit reels)
-  SecondAct { reels }
+  TrickAct { reels }
 }
 
 fn trick_reel(edit rng: Rng, setting: Setting, build: Build) -> TrickReel {

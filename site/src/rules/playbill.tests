@@ -130,26 +130,9 @@ test "in a speed drill, a reel's place, its setting and a repeat of that tell no
   expect (F64(alike) / F64(twins.size)).is_near(F64(length / 2 - 1) / F64(length - 1), 0.1)
 }
 
-test "falls and swings take an even number from 4 to 12, and no other number" {
-  number = each(-20..=40)
-  is_playable = [4, 6, 8, 10, 12].has(number)
-  drill = each(Drill.falls, Drill.swings)
-  plan = drill.plan("{number}")
-  expect plan?.length() == if is_playable { some(number) } else { none }
-  expect plan?.kind() == if is_playable { some(drill) } else { none }
-}
-
-test "what isn't a whole number is no length, though spaces may surround one" {
-  typed = each("", " ", "6.5", "6,0", "1e1", "1 2", "8 reels", "six", "18446744073709551622")
-  expect Drill.falls.plan(typed) is none and Drill.swings.plan(typed) is none
-  expect Drill.falls.plan(" 8 ") == some(:falls(8)) and Drill.swings.plan("08") == some(:swings(8))
-}
-
-test "a drill of models ignores what's typed" (typed: Text) {
-  expect Drill.models.plan(typed) == some(:models)
-}
-
-test "the models drill is a second act, and no drill has its seed's show's reels" (seed: Int) {
+test "the models drill is an act of trick reels, and no drill has its seed's show's reels" (
+  seed: Int,
+) {
   (drill, playbill) = (Program(seed, :models), Playbill(seed))
   expect drill.speed_reels().is_empty() and drill.trick_reels().size == 6
   expect drill.trick_reels().count(reel => reel.build == :full_size) == 3

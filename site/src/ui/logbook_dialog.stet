@@ -9,6 +9,7 @@ import ../rules/gravity
 import ../rules/logbook { Logbook }
 import ../rules/marks { Call, Guess }
 import ../rules/playbill { Drill, DrillPlan, longest_drill, shortest_drill }
+import ../rules/reels_box
 import ./archive
 import ./archive/answers
 import ./chart { Chart }
@@ -62,10 +63,14 @@ pub view LogbookDialog(can_drill: Bool, on.drill: DrillPlan) {
 }
 
 view Drills(can_drill: Bool, on.choose: DrillPlan) {
-  live needs_retyping = can_drill and playbill.act_length(@typed_length) is none
+  live needs_retyping = can_drill and reels_box.act_length(@typed_length) is none
 
   fn ask_for(drill: Drill) {
-    if drill.plan(@typed_length) is some(plan) { on.choose(plan) } else { Window.focus("reels") }
+    if reels_box.plan(drill, @typed_length) is some(plan) {
+      on.choose(plan)
+    } else {
+      Window.focus("reels")
+    }
   }
 
   <div class="drills">
