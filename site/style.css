@@ -18,7 +18,7 @@ body, .house { background: var(--dark); color: var(--cream) }
 
 /* The house fills the window, and the stage takes whatever the header and the desk leave. */
 .house { display: grid; grid-template: auto 1fr / minmax(0, 1fr); min-height: 100dvh }
-.house > main { display: grid; grid-template: minmax(19rem, 1fr) auto / minmax(0, 1fr) }
+.house > main { display: grid }
 
 .house > header {
   display: flex;
@@ -69,18 +69,14 @@ h1 { color: var(--gold); font-size: 1rem; letter-spacing: 0.12em; text-transform
 .progress .two-parts li:nth-child(7) { margin-inline-start: 0.5rem }
 .progress li.current { background: var(--gold); color: var(--dark) }
 
-/* The stage */
+/* The stage. What's on it is sized and arranged by the three layouts, at the end of this file. */
 
 .stage {
   --folds: repeating-linear-gradient(90deg, #2a0709 0, #611318 22px, #7d1d20 30px, #2a0709 54px);
-  /* The widest that a film may be, if the slider under it is to be in view too. */
-  --over-slider: max(200px, (100svh - 7.5rem) * 4 / 3);
-  container-type: size;
   display: flex;
   align-items: center;
   justify-content: center;
   position: relative;
-  gap: 1.25rem;
   background: radial-gradient(ellipse 62% 95% at 50% 50%, #120c0af0 45%, #120c0a40), var(--folds);
   box-shadow: inset 0 1.5rem 1.5rem -1rem var(--dark);
 }
@@ -90,26 +86,22 @@ h1 { color: var(--gold); font-size: 1rem; letter-spacing: 0.12em; text-transform
   content: "";
   position: absolute;
   inset: auto 0 -1px;
-  height: clamp(2rem, 10cqh, 4.5rem);
   background: url(./audience.svg) center bottom / auto 100% repeat-x;
   filter: drop-shadow(0 -1px 1px #f3e7cd40);
   pointer-events: none;
 }
 
-/* Screens are as large as the stage allows, with room for a caption. */
-.stage > * { width: min(47cqw, (100cqh - 3.75rem) * 4 / 3); margin: 0 }
+.stage > * { margin: 0 }
 .stage > figure { display: flex; flex-direction: column-reverse }
-.stage > :only-child { width: min(94cqw, (100cqh - 3.75rem) * 4 / 3) }
-.stage > :where(.intertitle):only-child { width: min(80cqw, 100cqh - 1rem) }
 
 .screen, .intertitle {
   position: relative;
-  aspect-ratio: 4 / 3;
   border-radius: 12px;
   background: #080605;
   box-shadow: 0 0 0 4px #050303, 0 0 3.5rem #f3e7cd26;
 }
 
+.screen { aspect-ratio: 4 / 3 }
 .screen canvas { position: absolute; width: 100%; height: 100%; border-radius: inherit }
 
 .screen::after {
@@ -120,13 +112,11 @@ h1 { color: var(--gold); font-size: 1rem; letter-spacing: 0.12em; text-transform
   background: radial-gradient(ellipse at center, transparent 60%, #0006);
 }
 
-/* A long caption grows upward, so that screens stay level with each other. */
 figcaption {
   display: flex;
   flex-wrap: wrap;
   place-content: flex-end center;
   gap: 0 0.75rem;
-  height: 2rem;
   margin: 0;
   padding-bottom: 0.6em;
   color: var(--faded);
@@ -141,7 +131,6 @@ figcaption strong { color: var(--cream) }
   container-type: inline-size;
   display: grid;
   place-content: center;
-  margin-top: 2rem;
   text-align: center;
 }
 
@@ -198,13 +187,11 @@ figcaption strong { color: var(--cream) }
 
 .desk {
   display: grid;
-  grid-template-columns: 13rem minmax(0, 1fr) 13rem;
   align-items: center;
-  gap: 0.75rem 2rem;
+  gap: 0.75rem 1rem;
   width: min(100%, 76rem);
   min-height: 9rem;
   margin-inline: auto;
-  padding: 0.25rem 1.25rem 0.5rem;
 }
 
 button { touch-action: manipulation }
@@ -351,70 +338,14 @@ dialog.logbook .clear { display: flex; margin: 0.75rem auto 0; color: var(--fade
   .chart .stem { background: GrayText }
 }
 
-/* Smaller windows */
+/* The header, the type and the logbook in smaller windows */
 
 @media (max-width: 68rem) {
   .progress { order: 1; justify-content: center; width: 100% }
-  .desk { grid-template-columns: 8rem minmax(0, 1fr) 10rem; column-gap: 1rem }
-}
-
-/* In an upright or narrow window, the screens are stacked, and so is the desk. */
-@media (max-width: 60rem) and (orientation: portrait), (max-width: 42rem) and (height > 30rem) {
-  .house > main { grid-template-rows: 1fr auto }
-
-  .stage {
-    container-type: normal;
-    flex-direction: column;
-    gap: 0.5rem;
-    padding-block: 0.5rem 1.5rem;
-  }
-
-  .stage > *, .stage > :only-child { width: min(94vw, 80svh, var(--over-slider)) }
-
-  /* Two films leave room for the heading of their report. */
-  .stage > :not(:only-child) {
-    --over-heading: max(200px, (100svh - 13rem) * 2 / 3);
-    width: min(94vw, max(17rem, (100svh - 24rem) * 2 / 3), var(--over-heading));
-  }
-
-  .stage > article.intertitle { width: min(94vw, 30rem); aspect-ratio: auto; margin: 0 }
-  .intertitle { padding-block: 1.4rem }
-  .stage::after { height: 2.25rem }
-  .stage figcaption { height: auto }
-
-  .desk { grid-template-columns: minmax(0, 7rem) 1fr; padding: 0.5rem 0.75rem 0.75rem }
-  .pedals, .report { order: -1; grid-column: 1 / -1; text-align: center }
-  .report .row { justify-content: center }
-  .verdicts { grid-template-columns: 1fr 1fr }
-}
-
-/* On an upright phone, the closing picture takes the room that the credits leave, down to a width
-   of 200 pixels. */
-@media (max-width: 42rem) and (height >= 44rem) {
-  .stage > article.credits { width: min(94vw, 41svh) }
-
-  .stage > .credits + figure {
-    container-type: size;
-    flex: 1;
-    align-items: center;
-    justify-content: center;
-    width: 94vw;
-    min-height: calc(151px + 1.75rem);
-  }
-
-  .credits + figure .screen { width: min(100cqw, (100cqh - 1.75rem) * 4 / 3) }
-  main:has(.credits) .desk { grid-template-columns: 5rem 1fr; row-gap: 0.5rem }
-  main:has(.credits) .report :is(p, .best) { font-size: 0.9rem; line-height: 1.25 }
-  main:has(.credits) .report .row { row-gap: 0.35rem }
-
-  /* The room for warnings comes from the margins. */
-  .house:has(.trouble) .credits { padding-block: 1.1rem }
-  .house:has(.trouble) .credits dl { margin-top: 1cqw }
-  .house:has(.trouble):has(.credits) .desk { padding-block: 0 0.35rem }
 }
 
 /* On a phone, either way up, the header's buttons lose their words and the strip of film shrinks. */
-@media (max-width: 34rem), (max-height: 30rem) and (orientation: landscape) {
+@media (max-width: 34rem), (max-height: 30rem) {
   .house > header { column-gap: 0.5rem; padding-inline: 0.75rem }
   h1 { font-size: clamp(0.75rem, 3.6vw, 1rem); letter-spacing: 0.06em }
   .tools { gap: 0 }
@@ -429,7 +360,7 @@ dialog.logbook .clear { display: flex; margin: 0.75rem auto 0; color: var(--fade
   :root { --font-size: 15px }
   h1 { flex: 1 }
   .seen { line-height: 1.1 }
-  figcaption { height: 1.6rem; font-size: 0.85rem }
+  figcaption { font-size: 0.85rem }
   .intertitle h2 { font-size: 8.5cqw }
   .intertitle p { --type: 4cqw }
   .intertitle .billing { --type: 3cqw; letter-spacing: 0.04em }
@@ -447,20 +378,130 @@ dialog.logbook .clear { display: flex; margin: 0.75rem auto 0; color: var(--fade
   .drills > .models { grid-template: auto / 1fr 1fr; padding-top: 0.5rem }
 }
 
-/* In a short window, the slider comes straight after the film. */
-@media (max-height: 30rem) {
-  .throttle { order: -1 }
+/* The three layouts
+
+   Each window gets just one of them: roomy, stacked or short. A stage has a film alone, a pair of
+   films, a film with a card, or a card alone, and each layout says how wide those are.
+
+   A `--room-for` is what a film or a card leaves for other things. The height that's left, times
+   4 / 3, is the width of a film that fills it. */
+
+:root {
+  /* A film that's alone or with a card, and each of a pair. */
+  --least-film-width: 200px;
+  --least-paired-width: 150px;
+
+  /* Its caption, the audience and the slider are to be in view along with a film. */
+  --room-for-slider: 7.5rem;
+  --widest-over-slider: max(var(--least-film-width), (100svh - var(--room-for-slider)) * 4 / 3);
 }
 
-/* If it's wide as well, the page may scroll, so that films and cards needn't shrink. */
-@media (max-height: 30rem) and (orientation: landscape) {
-  :root { --font-size: 14px }
-  .rider { display: none }
-  .house > main { grid-template-rows: 1fr auto }
-  .desk { grid-template-columns: minmax(0, 1fr); align-content: center; padding-inline: 0.75rem }
+/* Roomy: the films are side by side, as large as the stage allows, and the desk is under them. The
+   stage's least size keeps them above their least widths. */
+@media (width > 60rem) and (height > 30rem),
+  (width > 42rem) and (height > 30rem) and (orientation: landscape) {
+  .house > main { grid-template: minmax(19rem, 1fr) auto / minmax(0, 1fr) }
 
   .stage {
-    --in-window: max(200px, (100svh - 6.5rem) * 4 / 3);
+    --room-for-caption: 3.75rem;
+    --widest-on-stage: calc((100cqh - var(--room-for-caption)) * 4 / 3);
+    container-type: size;
+    gap: 1.25rem;
+  }
+
+  .stage::after { height: clamp(2rem, 10cqh, 4.5rem) }
+
+  .stage > figure:only-child { width: min(94cqw, var(--widest-on-stage)) }
+  .stage > :not(:only-child) { width: min(47cqw, var(--widest-on-stage)) }
+  .stage > .intertitle:only-child { width: min(80cqw, 100cqh - 1rem) }
+
+  /* A long caption grows upward, so that films and cards stay level with each other. */
+  figcaption { height: 2rem }
+  .stage > .intertitle { aspect-ratio: 4 / 3; margin-top: 2rem }
+
+  .desk { grid-template-columns: 8rem minmax(0, 1fr) 10rem; padding: 0.25rem 1.25rem 0.5rem }
+
+  @media (width > 68rem) {
+    .desk { grid-template-columns: 13rem minmax(0, 1fr) 13rem; column-gap: 2rem }
+  }
+}
+
+/* Stacked: in an upright or narrow window, the films are one above the other, and so are the parts
+   of the desk. */
+@media (width <= 60rem) and (orientation: portrait), (width <= 42rem) and (height > 30rem) {
+  .house > main { grid-template: 1fr auto / minmax(0, 1fr) }
+
+  /* Two films share the height, so each gets 2 / 3 of it as its width. They leave room for the
+     header and the whole desk until they're down to 17rem. From there, they leave room only for
+     their captions and the heading of their report. */
+  .stage {
+    --room-for-desk: 24rem;
+    --room-for-heading: 13rem;
+    --widest-over-desk: max(17rem, (100svh - var(--room-for-desk)) * 2 / 3);
+    --widest-over-heading: max(var(--least-film-width), (100svh - var(--room-for-heading)) * 2 / 3);
+    flex-direction: column;
+    gap: 0.5rem;
+    padding-block: 0.5rem 1.5rem;
+  }
+
+  .stage::after { height: 2.25rem }
+
+  .stage > figure:only-child { width: min(94vw, 80svh, var(--widest-over-slider)) }
+
+  .stage > figure:not(:only-child) {
+    width: min(94vw, var(--widest-over-desk), var(--widest-over-heading));
+  }
+
+  .intertitle { width: min(94vw, 30rem); padding-block: 1.4rem }
+
+  .desk { grid-template-columns: minmax(0, 7rem) 1fr; padding: 0.5rem 0.75rem 0.75rem }
+  .pedals, .report { order: -1; grid-column: 1 / -1; text-align: center }
+  .report .row { justify-content: center }
+  .verdicts { grid-template-columns: 1fr 1fr }
+
+  /* With little height, the slider comes straight after the film. */
+  @media (height <= 30rem) {
+    .throttle { order: -1 }
+  }
+
+  /* On a tall phone, the credits fit without scrolling. So their film isn't sized as above, but
+     takes whatever height is left, down to that of its least width and a pixel for rounding. */
+  @media (width <= 42rem) and (height >= 44rem) {
+    .intertitle.credits { width: min(94vw, 41svh) }
+
+    .stage > .credits + figure {
+      --room-for-caption: 1.75rem;
+      container-type: size;
+      flex: 1;
+      align-items: center;
+      justify-content: center;
+      width: 94vw;
+      min-height: calc(var(--least-film-width) * 3 / 4 + 1px + var(--room-for-caption));
+    }
+
+    .credits + figure .screen { width: min(100cqw, (100cqh - var(--room-for-caption)) * 4 / 3) }
+    main:has(.credits) .desk { grid-template-columns: 5rem 1fr; row-gap: 0.5rem }
+    main:has(.credits) .report :is(p, .best) { font-size: 0.9rem; line-height: 1.25 }
+    main:has(.credits) .report .row { row-gap: 0.35rem }
+
+    /* The room for warnings comes from the margins. */
+    .house:has(.trouble) .credits { padding-block: 1.1rem }
+    .house:has(.trouble) .credits dl { margin-top: 1cqw }
+    .house:has(.trouble):has(.credits) .desk { padding-block: 0 0.35rem }
+  }
+}
+
+/* Short: in a short, wide window, the films are side by side if they fit. The page may scroll, so
+   that films and cards needn't shrink. */
+@media (height <= 30rem) and (orientation: landscape) {
+  :root { --font-size: 14px }
+
+  /* A film leaves room for the header, its caption and the audience. A card has no caption. */
+  .stage {
+    --room-for-header-and-caption: 6.5rem;
+    --room-for-header: 5rem;
+    --widest-in-window:
+      max(var(--least-film-width), (100svh - var(--room-for-header-and-caption)) * 4 / 3);
     container-type: inline-size;
     flex-wrap: wrap;
     align-content: center;
@@ -469,40 +510,64 @@ dialog.logbook .clear { display: flex; margin: 0.75rem auto 0; color: var(--fade
   }
 
   .stage::after { height: 2rem }
-  .stage > figure { align-self: end; width: clamp(150px, 47cqw, var(--in-window)) }
-  .stage > figure:only-child { width: min(94cqw, var(--over-slider)) }
-  .stage > .intertitle + figure { align-self: center; width: clamp(200px, 47cqw, var(--in-window)) }
 
-  .stage > article.intertitle {
+  .stage:has(figure + figure) > figure {
+    align-self: end;
+    width: clamp(var(--least-paired-width), 47cqw, var(--widest-in-window));
+  }
+
+  .intertitle + figure { width: clamp(var(--least-film-width), 47cqw, var(--widest-in-window)) }
+
+  .intertitle {
     flex: 1 0 11rem;
-    width: auto;
-    max-width: clamp(15rem, 100svh - 5rem, 47cqw);
-    min-height: clamp(12rem, 100svh - 5rem, 47cqw);
-    aspect-ratio: auto;
-    margin: 0;
+    max-width: clamp(15rem, 100svh - var(--room-for-header), 47cqw);
+    min-height: clamp(12rem, 100svh - var(--room-for-header), 47cqw);
     padding-block: 1rem;
   }
 
-  figcaption { height: auto; font-size: 0.8rem }
+  figcaption { font-size: 0.8rem }
   .intertitle p, .credits dl { --type: 4.8cqw }
   .intertitle .billing { --type: 3.6cqw }
-}
 
-/* On a phone that's held sideways, the desk goes beside the stage. */
-@media (max-height: 30rem) and (orientation: landscape) and (width >= 35rem) {
-  .house > main { grid-template: 1fr / minmax(0, 1fr) var(--desk, 19rem) }
-  main:has(.intertitle + figure) { --desk: clamp(17rem, 100% - 25rem, 19rem) }
-  main:has(figure + figure) { --desk: min(19rem, 100% - 316px) }
-  .stage > figure:only-child { width: min(94cqw, var(--in-window)) }
-  .throttle { order: 0 }
-}
+  .rider { display: none }
 
-/* The progress goes beside the title if there's room, though its strip of film needs more. */
-@media (max-height: 30rem) and (orientation: landscape) and (width > 39rem) {
-  .progress { order: 0; flex: 1 }
-}
+  .desk {
+    grid-template-columns: minmax(0, 1fr);
+    align-content: center;
+    padding: 0.25rem 0.75rem 0.5rem;
+  }
 
-@media (max-height: 30rem) and (orientation: landscape) and (22rem <= width <= 39rem) {
-  .progress { order: 0; width: auto }
-  .progress ol { display: none }
+  /* The desk is under the stage, and the slider comes straight after a film that's alone. */
+  @media (width < 35rem) {
+    .house > main { grid-template: 1fr auto / minmax(0, 1fr) }
+    .stage > figure:only-child { width: min(94cqw, var(--widest-over-slider)) }
+    .throttle { order: -1 }
+  }
+
+  /* The desk is beside the stage, and narrows to leave room for two things there and their gaps. */
+  @media (width >= 35rem) {
+    .house > main {
+      --room-for-pair: calc(2 * var(--least-paired-width) + 16px);
+      --room-for-card-and-film: 25rem;
+      grid-template: 1fr / minmax(0, 1fr) var(--desk, 19rem);
+    }
+
+    main:has(figure + figure) { --desk: min(19rem, 100% - var(--room-for-pair)) }
+
+    main:has(.intertitle + figure) {
+      --desk: clamp(17rem, 100% - var(--room-for-card-and-film), 19rem);
+    }
+
+    .stage > figure:only-child { width: min(94cqw, var(--widest-in-window)) }
+  }
+
+  /* The progress goes beside the title if there's room, though its strip of film needs more. */
+  @media (22rem <= width <= 39rem) {
+    .progress { order: 0; width: auto }
+    .progress ol { display: none }
+  }
+
+  @media (width > 39rem) {
+    .progress { order: 0; flex: 1 }
+  }
 }

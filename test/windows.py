@@ -100,7 +100,9 @@ function misfitsIn(windows, scrollBar = 0) {
 
 // The widths or heights at which the style sheet changes the layout, and those on either side.
 function breaks(side) {
-  const rules = [...document.styleSheets].flatMap(sheet => [...sheet.cssRules]);
+  const rulesIn = ({ cssRules }) =>
+    [...cssRules].flatMap(rule => [rule, ...rule instanceof CSSMediaRule ? rulesIn(rule) : []]);
+  const rules = [...document.styleSheets].flatMap(rulesIn);
   const conditions = rules.map(rule => rule.conditionText).join().match(/[(][^()]*[)]/g);
   const rems = conditions.filter(it => it.includes(side)).join().match(/[0-9.]+(?=rem)/g);
   return rems.flatMap(size => [-1, 0, 1].map(step => size * 16 + step));
