@@ -18,7 +18,8 @@ test "the practice film can be pedaled, and the first reel starts over at 60 rpm
   expect tab.texts(css(".cadence")) == ["60 rpm"] and tab.value("Pace") == "0"
 }
 
-// Show 7 opens with the clock tower, whose true pace is -17, at 60 × 2^(-17/24) = 37 rpm.
+// Show 7 opens with the clock tower, whose true pace is -17, at 60 × 2^(-17/24) = 37 rpm. This is
+// the example in README.md.
 test "a guess is marked, and the true speed plays alongside" {
   tab = open_show(7)
   choose(tab, "Start the show")
@@ -27,6 +28,7 @@ test "a guess is marked, and the true speed plays alongside" {
   tab.type("Pace", "-13")
   choose(tab, "That looks natural")
   expect tab.texts(css("figcaption span")) == ["41 rpm", "37 rpm"]
+  expect tab.has_text(css("#headline"), "Very nearly.")
   expect tab.is_visible("You ran it 12% too fast, as if gravity were 12.4 m/s².")
   expect tab.is_visible(
     "A 5.1 m swing, there and back, takes 4.72 s in life, and took 4.20 s here."
